@@ -1,0 +1,15 @@
+# Notes
+
+## Open questions
+- **Does `/` mark a rest as between rounds?** SPEC.md doesn't say what the mark is. Here `/` and `,` both just mean "then", and the mark is the word `between`. So the spec's example has 27 steps, lasts 15 minutes and ends with a rest.
+- **Which values climb or fall?** Here a step's duration does, and so does a whole number that a step may carry, such as a tempo. Each changes by a fixed amount per round. The number of rounds in a repeat doesn't change.
+- **Is "the time remaining" the step's or the routine's?** A lookup gives both.
+
+## Rules that must always hold
+1. The step that I look up, by position or by time, is the one that I'd find by writing the whole routine out, with the same round numbers.
+2. At every moment of a routine exactly one step is running, and the time remaining counts down to its end.
+3. A rest between rounds happens exactly one time fewer than the rounds.
+4. The total length and the number of steps are exact. A routine that's too large for that is refused, and never rounded or cut short.
+5. No step ever has a negative duration. A routine that would reach one is refused.
+6. A routine is never written out, so a billion rounds take no more memory than two, and hardly more time.
+7. No text crashes or hangs my program. I get a routine, or I'm told what's wrong and where.
