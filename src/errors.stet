@@ -1,0 +1,28 @@
+// The ways in which a routine can be refused.
+import scan { Scanner }
+
+pub table Reason     | message: Str {
+  expected_duration  | "expected a duration, such as 30s"
+  expected_digit     | "expected a digit"
+  expected_unit      | "expected a unit: d, h, m, s, ms or us"
+  units_out_of_order | "a duration's units go from largest to smallest, as in 1m30s"
+  too_precise        | "a duration has to be a whole number of microseconds"
+  too_long           | "longer than a Duration can hold, which is about 36,000 years"
+}
+
+// Why a text was refused, and where. `offset` counts bytes from 0, and `line` and `column` count
+// from 1.
+pub data Error { reason: Reason, offset: Size, line: Int, column: Int }
+
+Error is Shown {
+  fn text(self) -> LogLine { "line {@line}, column {@column}: {@reason.message}" }
+}
+
+pub fn error_at(input: Scanner, offset: Size, reason: Reason) -> Error {
+  position = scan.position(input.text, offset)
+  Error { reason, offset, line: position.line, column: position.column }
+}
+
+pub fn error_here(input: Scanner, reason: Reason) -> Error {
+  error_at(input, input.offset(), reason)
+}

@@ -1,0 +1,78 @@
+// Reads the numbers in a routine. `time.parse_duration` won't do here, because it rounds, and a
+// repeat would multiply the error.
+import scan { Scanner }
+import unicode
+import ./errors { error_at, error_here }
+
+const digits = ascii_set("0123456789")
+
+table unit_named(name: Str) -> Duration? {
+  "d" or "day" or "days"                    => 24h
+  "h" or "hr" or "hrs" or "hour" or "hours" => 1h
+  "m" or "min" or "mins" or "minute" or "minutes" => 1m
+  "s" or "sec" or "secs" or "second" or "seconds" => 1s
+  "ms"                                      => 1ms
+  "us"                                      => 1us
+  else                                      => none
+}
+
+// Skips whitespace, and says whether a digit comes next.
+pub fn is_at_number(edit input: Scanner) -> Bool {
+  input.skip_to_token() is some(byte) and byte.is_digit()
+}
+
+// Reads a duration such as 30s, 1.5h or 1m 30s.
+pub fn read_duration(edit input: Scanner) -> Duration {
+  if not is_at_number(edit input) { fail error_here(input, :expected_duration) }
+
+  start = input.offset()
+  var total = 0s, previous_unit: Duration? = none
+  while is_at_number(edit input) {
+    term_start = input.offset()
+    whole = read_digits(edit input)
+    fraction = if input.eat(".") { read_digits(edit input) } else { "" }
+    unit = read_unit(edit input)
+    if previous_unit is some(previous) and unit >= previous {
+      fail error_at(input, term_start, :units_out_of_order)
+    }
+
+    part = fraction_of(unit, fraction) else fail error_at(input, term_start, :too_precise)
+    total = plus_term(total, whole, unit, part) else fail error_at(input, start, :too_long)
+    previous_unit = unit
+  }
+
+  total
+}
+
+fn read_digits(edit input: Scanner) -> Str {
+  found = input.eat_while(digits)
+  if found.is_empty() { fail error_here(input, :expected_digit) }
+  found
+}
+
+fn read_unit(edit input: Scanner) -> Duration {
+  _ = input.skip_to_token()
+  start = input.offset()
+  name = input.eat_chars_while(unicode.is_letter)
+  unit_named(name) else fail error_at(input, start, :expected_unit)
+}
+
+// Returns the part of a unit that the digits after a decimal point stand for, or none if that isn't
+// a whole number of microseconds. Working from the last digit keeps the numbers small.
+fn fraction_of(unit: Duration, fraction: Str) -> Duration? {
+  var part = 0s
+  for digit in reverse fraction.bytes {
+    tenfold = part + unit * Int(digit - '0')
+    if tenfold % 10us != 0s { return none }
+    part = tenfold / 10
+  }
+
+  part
+}
+
+// Returns total + whole * unit + part, or none if that's too long. A Duration's own operators would
+// clamp it.
+fn plus_term(total: Duration, whole: Str, unit: Duration, part: Duration) -> Duration? {
+  whole_micros = try (try whole.to_int()).checked_mul(unit.micros())
+  Duration.checked_from_micros(try whole_micros.checked_add(total.micros() + part.micros()))
+}
