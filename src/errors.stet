@@ -7,6 +7,9 @@ pub table Reason     | message: Str {
   expected_unit      | "expected a unit: d, h, m, s, ms or us"
   units_out_of_order | "a duration's units go from largest to smallest, as in 1m30s"
   too_precise        | "a duration has to be a whole number of microseconds"
+  expected_name      | "expected the step's name"
+  unclosed_quote     | "this quote is never closed"
+  expected_separator | "expected , or / (a name with digits or punctuation needs quotes)"
   too_long           | "longer than a Duration can hold, which is about 36,000 years"
 }
 
