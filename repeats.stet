@@ -3,7 +3,54 @@
 pub module
 
 import ./src/errors
+import ./src/notation
+import ./src/sequence { Found, Sequence }
 
 // Why a text was refused, and where.
 pub type Error = errors.Error
 pub type Reason = errors.Reason
+
+// A routine, kept folded.
+pub type Routine { pub readonly duration: Duration, pub readonly step_count: Int, folded: Sequence }
+
+// One step of the routine as it would be written out.
+pub data Step {
+  name: Text,
+  position: Int,    // The first step is at 0.
+  start: Duration,  // This is measured from the start of the routine.
+  duration: Duration,
+}
+
+// Where a routine stands at some moment.
+pub data Progress { step: Step, step_remaining: Duration, routine_remaining: Duration }
+
+// Parses a routine. README.md describes the notation.
+pub fn parse(text: Str) -> Routine fails Error {
+  folded = notation.parse(text)
+  end = folded.end()
+  duration = to_duration(end.micros)
+    else fail Error { reason: :too_long, offset: 0, line: 1, column: 1 }
+  Routine { duration, step_count: end.steps, folded }
+}
+
+// Returns the step at a position in `0..step_count`, and none for any other.
+pub fn Routine.step(self, position: Int) -> Step? { to_step(try @folded.find(:position(position))) }
+
+// Returns the step that's running once `elapsed` has passed, and the time remaining. A step has its
+// first moment but not its last, so this is none from `duration` on, and before 0.
+pub fn Routine.at(self, elapsed: Duration) -> Progress? {
+  step = to_step(try @folded.find(:micros(elapsed.micros())))
+  step_remaining = step.duration - (elapsed - step.start)
+  Progress { step, step_remaining, routine_remaining: @duration - elapsed }
+}
+
+fn to_step(take found: Found) -> Step {
+  Step {
+    name: found.name,
+    position: found.start.steps,
+    start: to_duration(found.start.micros) else panic("a step starts inside its routine"),
+    duration: to_duration(found.micros) else panic("a step is no longer than its routine"),
+  }
+}
+
+fn to_duration(micros: i128) -> Duration? { Duration.checked_from_micros(try Int.of(micros)) }

@@ -18,7 +18,7 @@ pub table Reason     | message: Str {
 pub data Error { reason: Reason, offset: Size, line: Int, column: Int }
 
 Error is Shown {
-  fn text(self) -> LogLine { "line {@line}, column {@column}: {@reason.message}" }
+  fn text(self) -> Text { "line {@line}, column {@column}: {@reason.message}" }
 }
 
 pub fn error_at(input: Scanner, offset: Size, reason: Reason) -> Error {
