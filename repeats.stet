@@ -10,6 +10,9 @@ import ./src/sequence { Found, Sequence }
 pub type Error = errors.Error
 pub type Reason = errors.Reason
 
+// The round that one repeat is in. `round` goes from 1 to `rounds`.
+pub type Level = sequence.Level
+
 // A routine, kept folded.
 pub type Routine { pub readonly duration: Duration, pub readonly step_count: Int, folded: Sequence }
 
@@ -19,6 +22,7 @@ pub data Step {
   position: Int,    // The first step is at 0.
   start: Duration,  // This is measured from the start of the routine.
   duration: Duration,
+  levels: List<Level>,  // There is one for each repeat around the step, outermost first.
 }
 
 // Where a routine stands at some moment.
@@ -50,6 +54,7 @@ fn to_step(take found: Found) -> Step {
     position: found.start.steps,
     start: to_duration(found.start.micros) else panic("a step starts inside its routine"),
     duration: to_duration(found.micros) else panic("a step is no longer than its routine"),
+    levels: found.levels,
   }
 }
 

@@ -5,7 +5,7 @@ test "a list of steps has exact totals" {
 
 test "a step is found by its position" {
   routine = parse("30s on / 15s off")
-  expect routine.step(1) == Step { name: "off", position: 1, start: 30s, duration: 15s }
+  expect routine.step(1) == Step { name: "off", position: 1, start: 30s, duration: 15s, levels: [] }
   expect routine.step(each(Int.min_value(), -1, 2, Int.max_value())) is none
 }
 
@@ -47,3 +47,65 @@ test "an error says what's wrong and where" {
 
   expect message == "line 2, column 10: expected a unit: d, h, m, s, ms or us"
 }
+
+// Every step's duration and name, in order.
+fn listing(text: Str) -> Text {
+  routine = parse(text)
+  List
+    .filled_by(routine.step_count, position => {
+      step = routine.step(position) else panic("a position in range has a step")
+      "{step.duration} {step.name}"
+    })
+    .join(", ")
+}
+
+expect listing("2x(2x(1s a / 2s b), 3s c)")
+  == "1s a, 2s b, 1s a, 2s b, 3s c, 1s a, 2s b, 1s a, 2s b, 3s c"
+
+expect listing(" 2 × ( 1s a ) , 1X(2s b)") == "1s a, 1s a, 2s b"
+
+test "a lookup gives the round at each level" {
+  routine = parse("3x(4x(30s on / 15s off), 2m rest)")
+  expect routine.step_count == 27 and routine.duration == 15m
+
+  levels: List<Level> = [Level { round: 2, rounds: 3 }, Level { round: 3, rounds: 4 }]
+  step = Step { name: "on", position: 13, start: 6.5m, duration: 30s, levels }
+  expect routine.at(6m + 40s) == Progress { step, step_remaining: 20s, routine_remaining: 500s }
+  expect routine.step(26)?.levels == [Level { round: 3, rounds: 3 }]
+}
+
+test "a group with no count adds no level" {
+  expect parse("(1s a, 2x((2s b / 3s c)))").step(3) == parse("1s a, 2x(2s b, 3s c)").step(3)
+}
+
+test "a routine far too large to write out is searched at once" {
+  routine = parse("1000000x(1000000x(500000x(1us on / 1us off)))")
+  expect routine.step_count == 1_000_000_000_000_000_000
+  expect routine.at(123_456_654_321_000_003us) is some(now)
+    and now.step.name == "off"
+    and now.step.levels.map(level => level.round) == [123_457, 654_322, 2]
+}
+
+test "a routine can have as many steps as an Int can count, and no more" {
+  most = Int.max_value()
+  expect parse("{most}x(0s a)").step(most - 1)?.levels == [Level { round: most, rounds: most }]
+
+  text = each("{most}x(0s a), 0s b", "2x({most}x(0s a))", "9223372036854775808x(0s a)")
+  expect parse(text) fails Error { reason: :too_many_steps, .. }
+}
+
+fn nested(opening: Str, depth: Size) -> Text { "{opening.repeat(depth)}1s a{")".repeat(depth)}" }
+
+test "brackets go 64 deep" {
+  opening = each("(", "1x(")
+  expect listing(nested(opening, 64)) == "1s a"
+  expect parse(nested(opening, each(65, 10_000))) fails Error { reason: :too_deep, .. }
+}
+
+expect parse("1000000x(1000000x(1h on))") fails Error { reason: :too_long, .. }
+expect parse("1s a, 0x(1s b)") fails Error { reason: :no_rounds, offset: 6, .. }
+expect parse("4x 30s on / 15s off") fails Error { reason: :expected_bracket, offset: 3, .. }
+expect parse("4x()") fails Error { reason: :expected_duration, offset: 3, .. }
+expect parse("4x(2x(1s a)") fails Error { reason: :unclosed_bracket, offset: 2, .. }
+expect parse("4x(1s a))") fails Error { reason: :unopened_bracket, offset: 8, .. }
+expect parse("4x(1s a 2s b)") fails Error { reason: :expected_separator, offset: 8, .. }

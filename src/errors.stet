@@ -10,6 +10,12 @@ pub table Reason     | message: Str {
   expected_name      | "expected the step's name"
   unclosed_quote     | "this quote is never closed"
   expected_separator | "expected , or / (a name with digits or punctuation needs quotes)"
+  expected_bracket   | "expected ( and then the steps to repeat"
+  unclosed_bracket   | "this bracket is never closed"
+  unopened_bracket   | "this bracket closes nothing"
+  too_deep           | "brackets are nested more than 64 deep"
+  no_rounds          | "a repeat needs at least one round"
+  too_many_steps     | "more steps than an Int can count"
   too_long           | "longer than a Duration can hold, which is about 36,000 years"
 }
 

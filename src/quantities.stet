@@ -3,6 +3,7 @@
 import scan { Scanner }
 import unicode
 import ./errors { error_at, error_here }
+import ./sequence { RoundCount }
 
 const digits = ascii_set("0123456789")
 
@@ -19,6 +20,19 @@ table unit_named(name: Str) -> Duration? {
 // Skips whitespace, and says whether a digit comes next.
 pub fn is_at_number(edit input: Scanner) -> Bool {
   input.skip_to_token() is some(byte) and byte.is_digit()
+}
+
+// Consumes a count such as 3x, if one comes next.
+pub fn eat_round_count(edit input: Scanner) -> RoundCount? {
+  var ahead = input
+  number = ahead.eat_while(digits)
+  if number.is_empty() { return none }
+  if not (ahead.eat_token("x") or ahead.eat("X") or ahead.eat("×")) { return none }
+
+  count = number.to_int() else fail error_here(input, :too_many_steps)
+  rounds = RoundCount.of(count) else fail error_here(input, :no_rounds)
+  input = ahead
+  rounds
 }
 
 // Reads a duration such as 30s, 1.5h or 1m 30s.

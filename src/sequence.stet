@@ -1,14 +1,26 @@
-// The folded form of a routine, which knows where each of its items starts.
+// The folded form of a routine: a tree of repeats, which knows where each of its items starts.
+part lookup
+
 import ./errors { Reason }
 
-// A point in a routine, as the steps and the time that come before it.
+pub type RoundCount = Int where it >= 1
+
+// The round that one repeat is in. `round` goes from 1 to `rounds`.
+pub data Level { round: Int, rounds: Int }
+
+// The steps and the time in a stretch of a routine. It also marks the point where a stretch that
+// begins with the routine ends.
 pub data Offset { steps: Int = 0, micros: i128 = 0 }
 
 // A step as it's written.
 pub data Action { name: Text, micros: i128 }
 
+pub data Repeat { rounds: RoundCount, body: Sequence }
+
+type Item = step(Action) | repeat(Repeat)
+
 pub type Sequence {
-  items: List<Action> = [],
+  items: List<Item> = [],
   // Where each item starts, and then where the last one ends.
   starts: List<Offset> = [Offset {}],
 }
@@ -18,28 +30,31 @@ pub fn Sequence.new() -> Sequence { Sequence {} }
 pub fn Sequence.end(self) -> Offset { @starts[@items.size] }
 
 pub fn Sequence.add_step(edit self, take action: Action) fails Reason {
-  start = @end()
-  micros = start.micros.checked_add(action.micros) else fail :too_long
-  @items.push(action)
-  @starts.push(Offset { steps: start.steps + 1, micros })
+  extent = Offset { steps: 1, micros: action.micros }
+  @add(:step(action), extent)
 }
 
-// What a lookup asks for.
-pub type Target = position(Int) | micros(Int)
+pub fn Sequence.add_repeat(edit self, take repeat: Repeat) fails Reason {
+  extent = repeat.body.end().repeated(repeat.rounds)
+  @add(:repeat(repeat), extent)
+}
 
-pub fn Target.has_reached(self, offset: Offset) -> Bool {
-  match self {
-    :position(position) => offset.steps <= position
-    :micros(micros) => offset.micros <= micros
+fn Sequence.add(edit self, take item: Item, extent: Offset) fails Reason {
+  end = @end().plus(extent)
+  @items.push(item)
+  @starts.push(end)
+}
+
+fn Offset.plus(self, other: Offset) -> Offset fails Reason {
+  Offset {
+    steps: @steps.checked_add(other.steps) else fail :too_many_steps,
+    micros: @micros.checked_add(other.micros) else fail :too_long,
   }
 }
 
-pub data Found { name: Text, micros: i128, start: Offset }
-
-// Returns the step whose start the target has reached, and whose end it hasn't.
-pub fn Sequence.find(self, target: Target) -> Found? {
-  if not target.has_reached(Offset {}) or target.has_reached(@end()) { return none }
-
-  index = @starts.partition_point(start => target.has_reached(start)) - 1
-  Found { name: @items[index].name, micros: @items[index].micros, start: @starts[index] }
+fn Offset.repeated(self, rounds: Int) -> Offset fails Reason {
+  Offset {
+    steps: @steps.checked_mul(rounds) else fail :too_many_steps,
+    micros: @micros.checked_mul(rounds) else fail :too_long,
+  }
 }
