@@ -109,3 +109,43 @@ expect parse("4x()") fails Error { reason: :expected_duration, offset: 3, .. }
 expect parse("4x(2x(1s a)") fails Error { reason: :unclosed_bracket, offset: 2, .. }
 expect parse("4x(1s a))") fails Error { reason: :unopened_bracket, offset: 8, .. }
 expect parse("4x(1s a 2s b)") fails Error { reason: :expected_separator, offset: 8, .. }
+
+test "a rest between rounds doesn't follow the last one" {
+  mark = each("between", "between rounds", "Between Rounds")
+  expect listing("3x(1s a, 2s rest {mark})") == "1s a, 2s rest, 1s a, 2s rest, 1s a"
+  expect listing("1x(1s a, 2s rest {mark})") == "1s a"
+}
+
+expect listing(`2x(1s a, 2s walk between, 3s "sit" between)`) == "1s a, 2s walk, 3s sit, 1s a"
+
+expect listing("2x(2x(1s a, 2s b between), 3s c between)")
+  == "1s a, 2s b, 1s a, 3s c, 1s a, 2s b, 1s a"
+
+expect listing(`1x(1s "dribble between cones", 2s in-between)`)
+  == "1s dribble between cones, 2s in-between"
+
+test "a rest between rounds belongs to the round before it" {
+  routine = parse("3x(4x(30s on / 15s off), 2m rest between rounds)")
+  expect routine.step_count == 26 and routine.duration == 13m
+  expect routine.at(9m) is some(now)
+    and now.step.name == "rest"
+    and now.step.levels == [Level { round: 2, rounds: 3 }]
+}
+
+test "a rest between rounds has to end a repeat that has other steps" {
+  text = each(
+    "1s a, 2s b between",
+    "3x(2s b between)",
+    "3x(1s a, 2s b between, 1s c)",
+    "3x(1s a, 2s b between, 2x(1s c))",
+    "3x(1s a, (1s c, 2s b between))",
+  )
+
+  expect parse(text) fails Error { reason: :misplaced_between, .. }
+}
+
+expect parse("3x(1s a, 2s b between sets)") fails Error {
+  reason: :words_after_between,
+  offset: 22,
+  ..,
+}

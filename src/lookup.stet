@@ -43,7 +43,12 @@ fn find_in_repeat(
   done = last_reached(repeat.rounds, count => target.has_reached(repeat.after_rounds(count, start)))
   round_start = repeat.after_rounds(done, start)
   levels.push(Level { round: done + 1, rounds: repeat.rounds })
-  find_in_sequence(repeat.body, target, round_start, levels)
+  body_end = round_start.then(repeat.body.end())
+  if target.has_reached(body_end) {
+    find_in_sequence(repeat.between, target, body_end, levels)
+  } else {
+    find_in_sequence(repeat.body, target, round_start, levels)
+  }
 }
 
 // Where an item starts, if the sequence begins at `start`.
@@ -51,7 +56,8 @@ fn Sequence.start_of(self, index: Int, start: Offset) -> Offset { start.then(@st
 
 // Where the round after the first `count` starts, if the repeat begins at `start`.
 fn Repeat.after_rounds(self, count: Int, start: Offset) -> Offset {
-  start.then(Offset { steps: @body.end().steps * count, micros: @body.end().micros * count })
+  round = @body.end().then(@between.end())
+  start.then(Offset { steps: round.steps * count, micros: round.micros * count })
 }
 
 fn Offset.then(self, next: Offset) -> Offset {

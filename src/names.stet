@@ -20,14 +20,40 @@ fn read_quoted(edit input: Scanner, quote_offset: Size) -> Text {
 
 fn read_words(edit input: Scanner) -> Text {
   var words = List<Str>()
-  while eat_word(edit input) is some(word) { words.push(word) }
+  while not is_at_keyword(input, "between") and eat_word(edit input) is some(word) {
+    words.push(word)
+  }
+
   words.join(" ")
 }
 
-// Skips whitespace, and consumes a word if one comes next.
-fn eat_word(edit input: Scanner) -> Str? {
+// Consumes "between" or "between rounds", and returns whether it did.
+pub fn eat_between(edit input: Scanner) -> Bool {
+  if not eat_keyword(edit input, "between") { return false }
+  _ = eat_keyword(edit input, "rounds")
+
+  // "between sets" might mean another repeat, and "dribble between cones" isn't a rest at all.
+  if is_at_word(edit input) { fail error_here(input, :words_after_between) }
+  true
+}
+
+fn eat_keyword(edit input: Scanner, keyword: Str) -> Bool {
+  is_at_keyword(input, keyword) and eat_word(edit input) is not none
+}
+
+fn is_at_keyword(input: Scanner, keyword: Str) -> Bool {
+  var ahead = copy input
+  eat_word(edit ahead) is some(word) and word.equals_no_case_ascii(keyword)
+}
+
+// Skips whitespace, and says whether a word comes next.
+fn is_at_word(edit input: Scanner) -> Bool {
   _ = input.skip_to_token()
-  if not unicode.is_letter(try input.peek()) { return none }
+  input.peek() is some(c) and unicode.is_letter(c)
+}
+
+fn eat_word(edit input: Scanner) -> Str? {
+  if not is_at_word(edit input) { return none }
   input.eat_chars_while(continues_word)
 }
 

@@ -1,7 +1,7 @@
 // Parses a routine's text into its folded form.
 import scan { Scanner }
 import ./errors { error_at, error_here }
-import ./names { read_name }
+import ./names { eat_between, read_name }
 import ./quantities { eat_round_count, read_duration }
 import ./sequence { Action, Repeat, RoundCount, Sequence }
 
@@ -9,9 +9,16 @@ import ./sequence { Action, Repeat, RoundCount, Sequence }
 // brackets, since 63 levels of 2x(…) already have too many steps.
 const max_nesting = 64
 
+// A step, and the byte offset at which it's written.
+data WrittenStep { action: Action, offset: Size }
+
 pub fn parse(text: Str) -> Sequence {
   var input = scan.new(text), routine = Sequence.new()
-  read_items(edit input, edit routine) catch TooDeep(_) { fail error_here(input, :too_deep) }
+  rests = read_items(edit input, edit routine) catch TooDeep(_) {
+    fail error_here(input, :too_deep)
+  }
+
+  refuse_rests(input, rests)
   if input.skip_to_token() is some(next) {
     fail error_here(input, if next == ')' { :unopened_bracket } else { :expected_separator })
   }
@@ -19,45 +26,70 @@ pub fn parse(text: Str) -> Sequence {
   routine
 }
 
-fn read_items(edit input: Scanner, edit body: Sequence) {
+// Adds items to `body`, apart from the rests between rounds that end them, which it returns.
+fn read_items(edit input: Scanner, edit body: Sequence) -> List<WrittenStep> {
   max_depth max_nesting + 1
 
+  var rests = List<WrittenStep>()
   loop {
-    _ = input.skip_to_token()
-    start = input.offset()
-    if input.peek_byte() == '(' {
-      read_group(edit input, edit body)
-    } else if eat_round_count(edit input) is some(rounds) {
-      repeat = read_repeat(edit input, rounds)
-      body.add_repeat(repeat) catch reason { fail error_at(input, start, reason) }
+    if read_item(edit input, edit body) is some(rest) {
+      rests.push(rest)
     } else {
-      read_step(edit input, edit body)
+      refuse_rests(input, rests)
     }
 
-    if not (input.eat_token(",") or input.eat_token("/")) { return }
+    if not (input.eat_token(",") or input.eat_token("/")) { return rests }
   }
 }
 
-// Reads some items in brackets.
-fn read_group(edit input: Scanner, edit body: Sequence) {
+// Adds one item to `body`, or returns it if it's a rest between rounds.
+fn read_item(edit input: Scanner, edit body: Sequence) -> WrittenStep? {
+  next = input.skip_to_token()
+  offset = input.offset()
+  if next == '(' {
+    rests = read_group(edit input, edit body)
+    refuse_rests(input, rests)
+  } else if eat_round_count(edit input) is some(rounds) {
+    repeat = read_repeat(edit input, rounds)
+    body.add_repeat(repeat) catch reason { fail error_at(input, offset, reason) }
+  } else {
+    step = WrittenStep { action: read_action(edit input), offset }
+    if eat_between(edit input) { return step }
+    add_step(input, edit body, step)
+  }
+
+  none
+}
+
+// Reads items as `read_items` does, but in brackets.
+fn read_group(edit input: Scanner, edit body: Sequence) -> List<WrittenStep> {
   if not input.eat_token("(") { fail error_here(input, :expected_bracket) }
   bracket_offset = input.offset() - 1
-  read_items(edit input, edit body)
+  rests = read_items(edit input, edit body)
   if input.skip_to_token() is none { fail error_at(input, bracket_offset, :unclosed_bracket) }
   if not input.eat(")") { fail error_here(input, :expected_separator) }
+  rests
 }
 
 // Reads what follows a count such as 3x. The brackets are required, since it's not clear how much
 // of "4x 30s on / 15s off" is repeated.
 fn read_repeat(edit input: Scanner, rounds: RoundCount) -> Repeat {
-  var body = Sequence.new()
-  read_group(edit input, edit body)
-  Repeat { rounds, body }
+  var body = Sequence.new(), between = Sequence.new()
+  rests = read_group(edit input, edit body)
+  if body.is_empty() { refuse_rests(input, rests) }
+  for rest in take rests { add_step(input, edit between, rest) }
+  Repeat { rounds, body, between }
 }
 
-fn read_step(edit input: Scanner, edit body: Sequence) {
-  start = input.offset()
+fn read_action(edit input: Scanner) -> Action {
   micros = read_duration(edit input).micros()
-  name = read_name(edit input)
-  body.add_step(Action { name, micros }) catch reason { fail error_at(input, start, reason) }
+  Action { name: read_name(edit input), micros }
+}
+
+fn add_step(input: Scanner, edit steps: Sequence, take step: WrittenStep) {
+  steps.add_step(take step.action) catch reason { fail error_at(input, step.offset, reason) }
+}
+
+fn refuse_rests(input: Scanner, rests: [WrittenStep]) {
+  if rests.first() is some(rest) { fail error_at(input, rest.offset, :misplaced_between) }
 }

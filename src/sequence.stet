@@ -15,7 +15,8 @@ pub data Offset { steps: Int = 0, micros: i128 = 0 }
 // A step as it's written.
 pub data Action { name: Text, micros: i128 }
 
-pub data Repeat { rounds: RoundCount, body: Sequence }
+// `between` follows every round but the last, and may be empty.
+pub data Repeat { rounds: RoundCount, body: Sequence, between: Sequence }
 
 type Item = step(Action) | repeat(Repeat)
 
@@ -27,6 +28,8 @@ pub type Sequence {
 
 pub fn Sequence.new() -> Sequence { Sequence {} }
 
+pub fn Sequence.is_empty(self) -> Bool { @items.is_empty() }
+
 pub fn Sequence.end(self) -> Offset { @starts[@items.size] }
 
 pub fn Sequence.add_step(edit self, take action: Action) fails Reason {
@@ -35,8 +38,9 @@ pub fn Sequence.add_step(edit self, take action: Action) fails Reason {
 }
 
 pub fn Sequence.add_repeat(edit self, take repeat: Repeat) fails Reason {
-  extent = repeat.body.end().repeated(repeat.rounds)
-  @add(:repeat(repeat), extent)
+  bodies = repeat.body.end().repeated(repeat.rounds)
+  rests = repeat.between.end().repeated(repeat.rounds - 1)
+  @add(:repeat(repeat), bodies.plus(rests))
 }
 
 fn Sequence.add(edit self, take item: Item, extent: Offset) fails Reason {
