@@ -4,6 +4,7 @@ pub module
 
 import ./src/errors
 import ./src/notation
+import ./src/ramp
 import ./src/sequence { Found, Sequence }
 
 // Why a text was refused, and where.
@@ -11,7 +12,7 @@ pub type Error = errors.Error
 pub type Reason = errors.Reason
 
 // The round that one repeat is in. `round` goes from 1 to `rounds`.
-pub type Level = sequence.Level
+pub type Level = ramp.Level
 
 // A routine, kept folded.
 pub type Routine { pub readonly duration: Duration, pub readonly step_count: Int, folded: Sequence }
@@ -31,10 +32,10 @@ pub data Progress { step: Step, step_remaining: Duration, routine_remaining: Dur
 // Parses a routine. README.md describes the notation.
 pub fn parse(text: Str) -> Routine fails Error {
   folded = notation.parse(text)
-  end = folded.end()
-  duration = to_duration(end.micros)
+  extent = folded.extent()
+  duration = to_duration(extent.micros.first)
     else fail Error { reason: :too_long, offset: 0, line: 1, column: 1 }
-  Routine { duration, step_count: end.steps, folded }
+  Routine { duration, step_count: extent.steps, folded }
 }
 
 // Returns the step at a position in `0..step_count`, and none for any other.

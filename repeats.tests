@@ -149,3 +149,30 @@ expect parse("3x(1s a, 2s b between sets)") fails Error {
   offset: 22,
   ..,
 }
+
+expect listing("3x(30s+5s on / 20s - 10s off)")
+  == "30s on, 20s off, 35s on, 10s off, 40s on, 0s off"
+
+expect listing("2x(2x(1s+1s a), 5s+1s b)") == "1s a, 2s a, 5s b, 1s a, 2s a, 6s b"
+
+test "a billion climbing rounds have an exact total, and are searched at once" {
+  routine = parse("1000000000x(1us+1us on)")
+  expect routine.duration == 500_000_000_500_000_000us
+  expect routine.at(5050us)?.step.position == 100 and routine.at(5049us)?.step.position == 99
+  expect routine.at(routine.duration - 1us)?.step.duration == 1000s
+}
+
+test "a duration can fall to zero, but not below" {
+  expect parse("4x(30s-10s on)").duration == 1m
+  expect parse("5x(1h a, 30s-10s on)") fails Error { reason: :negative_duration, offset: 9, .. }
+  expect parse("{Int.max_value()}x(1h-1h on)") fails Error { reason: :negative_duration, .. }
+}
+
+test "a rest is only judged in the rounds that it follows" {
+  expect listing("3x(1s a, 2s-2s b between)") == "1s a, 2s b, 1s a, 0s b, 1s a"
+  expect parse("4x(1s a, 2s-2s b between)") fails Error { reason: :negative_duration, .. }
+}
+
+expect parse("{Int.max_value()}x(0s+1h on)") fails Error { reason: :too_long, .. }
+expect parse("1m+30s on") fails Error { reason: :change_outside_repeat, offset: 2, .. }
+expect parse("2x(1m+30s+5s on)") fails Error { reason: :changes_twice, offset: 9, .. }

@@ -1,24 +1,27 @@
 // The ways in which a routine can be refused.
 import scan { Scanner }
 
-pub table Reason      | message: Str {
-  expected_duration   | "expected a duration, such as 30s"
-  expected_digit      | "expected a digit"
-  expected_unit       | "expected a unit: d, h, m, s, ms or us"
-  units_out_of_order  | "a duration's units go from largest to smallest, as in 1m30s"
-  too_precise         | "a duration has to be a whole number of microseconds"
-  expected_name       | "expected the step's name"
-  unclosed_quote      | "this quote is never closed"
-  expected_separator  | "expected , or / (a name with digits or punctuation needs quotes)"
-  expected_bracket    | "expected ( and then the steps to repeat"
-  unclosed_bracket    | "this bracket is never closed"
-  unopened_bracket    | "this bracket closes nothing"
-  too_deep            | "brackets are nested more than 64 deep"
-  no_rounds           | "a repeat needs at least one round"
-  words_after_between | `expected "between" or "between rounds" (a name with that word needs quotes)`
-  misplaced_between   | "a step between rounds goes directly in a repeat, after its other steps"
-  too_many_steps      | "more steps than an Int can count"
-  too_long            | "longer than a Duration can hold, which is about 36,000 years"
+pub table Reason        | message: Str {
+  expected_duration     | "expected a duration, such as 30s"
+  expected_digit        | "expected a digit"
+  expected_unit         | "expected a unit: d, h, m, s, ms or us"
+  units_out_of_order    | "a duration's units go from largest to smallest, as in 1m30s"
+  too_precise           | "a duration has to be a whole number of microseconds"
+  expected_name         | "expected the step's name"
+  unclosed_quote        | "this quote is never closed"
+  expected_separator    | "expected , or / (a name with digits or punctuation needs quotes)"
+  expected_bracket      | "expected ( and then the steps to repeat"
+  unclosed_bracket      | "this bracket is never closed"
+  unopened_bracket      | "this bracket closes nothing"
+  too_deep              | "brackets are nested more than 64 deep"
+  no_rounds             | "a repeat needs at least one round"
+  words_after_between   | `expected "between" or "between rounds" (a name with that word needs quotes)`
+  misplaced_between     | "a step between rounds goes directly in a repeat, after its other steps"
+  change_outside_repeat | "only a step in a repeat can change each round"
+  changes_twice         | "this already has a change for that repeat"
+  negative_duration     | "this step's duration falls below zero"
+  too_many_steps        | "more steps than an Int can count"
+  too_long              | "longer than a Duration can hold, which is about 36,000 years"
 }
 
 // Why a text was refused, and where. `offset` counts bytes from 0, and `line` and `column` count

@@ -4,6 +4,9 @@ part of sequence
 // What a lookup asks for.
 pub type Target = position(Int) | micros(Int)
 
+// A point in a routine, as the steps and the time that come before it.
+pub data Offset { steps: Int = 0, micros: i128 = 0 }
+
 pub data Found { name: Text, micros: i128, levels: List<Level>, start: Offset }
 
 fn Target.has_reached(self, offset: Offset) -> Bool {
@@ -15,7 +18,10 @@ fn Target.has_reached(self, offset: Offset) -> Bool {
 
 // Returns the step whose start the target has reached, and whose end it hasn't.
 pub fn Sequence.find(self, target: Target) -> Found? {
-  if not target.has_reached(Offset {}) or target.has_reached(@end()) { return none }
+  if not target.has_reached(Offset {}) or target.has_reached(Offset {}.past(@extent(), [])) {
+    return none
+  }
+
   find_in_sequence(self, target, Offset {}, [])
 }
 
@@ -26,10 +32,18 @@ fn find_in_sequence(
   start: Offset,
   take levels: List<Level>,
 ) -> Found {
-  index = last_reached(sequence.items.size, i => target.has_reached(sequence.start_of(i, start)))
-  item_start = sequence.start_of(index, start)
+  index = last_reached(
+    sequence.items.size,
+    i => target.has_reached(start.past(sequence.starts[i], levels)),
+  )
+  item_start = start.past(sequence.starts[index], levels)
   match sequence.items[index] {
-    :step(action) => Found { name: action.name, micros: action.micros, levels, start: item_start }
+    :step(action) => Found {
+      name: action.name,
+      micros: action.micros.at(levels),
+      levels,
+      start: item_start,
+    }
     :repeat(repeat) => find_in_repeat(repeat, target, item_start, levels)
   }
 }
@@ -40,10 +54,13 @@ fn find_in_repeat(
   start: Offset,
   take levels: List<Level>,
 ) -> Found {
-  done = last_reached(repeat.rounds, count => target.has_reached(repeat.after_rounds(count, start)))
-  round_start = repeat.after_rounds(done, start)
+  done = last_reached(
+    repeat.rounds,
+    count => target.has_reached(start.past_rounds(repeat, count, levels)),
+  )
+  round_start = start.past_rounds(repeat, done, levels)
   levels.push(Level { round: done + 1, rounds: repeat.rounds })
-  body_end = round_start.then(repeat.body.end())
+  body_end = round_start.past(repeat.body.extent(), levels)
   if target.has_reached(body_end) {
     find_in_sequence(repeat.between, target, body_end, levels)
   } else {
@@ -51,17 +68,18 @@ fn find_in_repeat(
   }
 }
 
-// Where an item starts, if the sequence begins at `start`.
-fn Sequence.start_of(self, index: Int, start: Offset) -> Offset { start.then(@starts[index]) }
-
-// Where the round after the first `count` starts, if the repeat begins at `start`.
-fn Repeat.after_rounds(self, count: Int, start: Offset) -> Offset {
-  round = @body.end().then(@between.end())
-  start.then(Offset { steps: round.steps * count, micros: round.micros * count })
+fn Offset.past(self, extent: Extent, levels: [Level]) -> Offset {
+  Offset { steps: @steps + extent.steps, micros: @micros + extent.micros.at(levels) }
 }
 
-fn Offset.then(self, next: Offset) -> Offset {
-  Offset { steps: @steps + next.steps, micros: @micros + next.micros }
+// Moves past a repeat's first `count` rounds, and the rest after each of them.
+fn Offset.past_rounds(self, repeat: Repeat, count: Int, levels: [Level]) -> Offset {
+  body = repeat.body.extent()
+  between = repeat.between.extent()
+  Offset {
+    steps: @steps + body.steps * count + between.steps * count,
+    micros: @micros + body.micros.sum_at(levels, count) + between.micros.sum_at(levels, count),
+  }
 }
 
 // Returns the last number in `0..count` that's reached, given that 0 is and `count` isn't.

@@ -2,7 +2,8 @@
 import scan { Scanner }
 import ./errors { error_at, error_here }
 import ./names { eat_between, read_name }
-import ./quantities { eat_round_count, read_duration }
+import ./quantities { eat_round_count, eat_sign, read_duration }
+import ./ramp { Ramp }
 import ./sequence { Action, Repeat, RoundCount, Sequence }
 
 // Parsing and lookups recurse, so this keeps them inside the stack. It only refuses needless
@@ -13,7 +14,7 @@ const max_nesting = 64
 data WrittenStep { action: Action, offset: Size }
 
 pub fn parse(text: Str) -> Sequence {
-  var input = scan.new(text), routine = Sequence.new()
+  var input = scan.new(text), routine = Sequence.new([])
   rests = read_items(edit input, edit routine) catch TooDeep(_) {
     fail error_here(input, :too_deep)
   }
@@ -50,10 +51,10 @@ fn read_item(edit input: Scanner, edit body: Sequence) -> WrittenStep? {
     rests = read_group(edit input, edit body)
     refuse_rests(input, rests)
   } else if eat_round_count(edit input) is some(rounds) {
-    repeat = read_repeat(edit input, rounds)
+    repeat = read_repeat(edit input, rounds, body.round_counts)
     body.add_repeat(repeat) catch reason { fail error_at(input, offset, reason) }
   } else {
-    step = WrittenStep { action: read_action(edit input), offset }
+    step = WrittenStep { action: read_action(edit input, body.round_counts.size), offset }
     if eat_between(edit input) { return step }
     add_step(input, edit body, step)
   }
@@ -73,17 +74,38 @@ fn read_group(edit input: Scanner, edit body: Sequence) -> List<WrittenStep> {
 
 // Reads what follows a count such as 3x. The brackets are required, since it's not clear how much
 // of "4x 30s on / 15s off" is repeated.
-fn read_repeat(edit input: Scanner, rounds: RoundCount) -> Repeat {
-  var body = Sequence.new(), between = Sequence.new()
+fn read_repeat(edit input: Scanner, rounds: RoundCount, outer_counts: [Int]) -> Repeat {
+  var body = Sequence.new(outer_counts + [rounds])
   rests = read_group(edit input, edit body)
   if body.is_empty() { refuse_rests(input, rests) }
-  for rest in take rests { add_step(input, edit between, rest) }
+
+  // With one round the rests never happen, so they can't be negative or too long.
+  var between = Sequence.new(outer_counts + [rounds - 1])
+  if rounds > 1 {
+    for rest in take rests { add_step(input, edit between, rest) }
+  }
+
   Repeat { rounds, body, between }
 }
 
-fn read_action(edit input: Scanner) -> Action {
-  micros = read_duration(edit input).micros()
+// Reads a step that has `depth` repeats around it.
+fn read_action(edit input: Scanner, depth: Size) -> Action {
+  micros = read_ramp(edit input, depth)
   Action { name: read_name(edit input), micros }
+}
+
+// Reads a duration, and how it changes in each round of the nearest repeat, as in 30s+5s.
+fn read_ramp(edit input: Scanner, depth: Size) -> Ramp {
+  var ramp = Ramp { first: read_duration(edit input).micros() }
+  while eat_sign(edit input) is some(sign) {
+    sign_offset = input.offset() - 1
+    if depth == 0 { fail error_at(input, sign_offset, :change_outside_repeat) }
+    ramp.changes.grow_to(depth, 0)
+    if ramp.changes[depth - 1] != 0 { fail error_at(input, sign_offset, :changes_twice) }
+    ramp.changes[depth - 1] = sign * read_duration(edit input).micros()
+  }
+
+  ramp
 }
 
 fn add_step(input: Scanner, edit steps: Sequence, take step: WrittenStep) {

@@ -35,6 +35,11 @@ pub fn eat_round_count(edit input: Scanner) -> RoundCount? {
   rounds
 }
 
+// Consumes a + or a -, and returns 1 or -1.
+pub fn eat_sign(edit input: Scanner) -> Int? {
+  if input.eat_token("+") { 1 } else if input.eat_token("-") { -1 } else { none }
+}
+
 // Reads a duration such as 30s, 1.5h or 1m 30s.
 pub fn read_duration(edit input: Scanner) -> Duration {
   if not is_at_number(edit input) { fail error_here(input, :expected_duration) }

@@ -2,63 +2,69 @@
 part lookup
 
 import ./errors { Reason }
+import ./ramp { Bounds, Level, Ramp }
 
 pub type RoundCount = Int where it >= 1
 
-// The round that one repeat is in. `round` goes from 1 to `rounds`.
-pub data Level { round: Int, rounds: Int }
-
-// The steps and the time in a stretch of a routine. It also marks the point where a stretch that
-// begins with the routine ends.
-pub data Offset { steps: Int = 0, micros: i128 = 0 }
-
 // A step as it's written.
-pub data Action { name: Text, micros: i128 }
+pub data Action { name: Text, micros: Ramp }
 
 // `between` follows every round but the last, and may be empty.
 pub data Repeat { rounds: RoundCount, body: Sequence, between: Sequence }
 
 type Item = step(Action) | repeat(Repeat)
 
+// The steps and the time in a stretch of a routine, whichever rounds it runs in.
+pub data Extent { steps: Int = 0, micros: Ramp = Ramp {} }
+
 pub type Sequence {
+  // How many rounds it runs in, for each repeat around it from the outermost in.
+  pub readonly round_counts: List<Int>,
   items: List<Item> = [],
-  // Where each item starts, and then where the last one ends.
-  starts: List<Offset> = [Offset {}],
+  // The extent of the items before each one, and then of them all.
+  starts: List<Extent> = [Extent {}],
 }
 
-pub fn Sequence.new() -> Sequence { Sequence {} }
+pub fn Sequence.new(take round_counts: List<Int>) -> Sequence { Sequence { round_counts } }
 
 pub fn Sequence.is_empty(self) -> Bool { @items.is_empty() }
 
-pub fn Sequence.end(self) -> Offset { @starts[@items.size] }
+pub fn Sequence.extent(self) -> read Extent { @starts[@items.size] }
 
 pub fn Sequence.add_step(edit self, take action: Action) fails Reason {
-  extent = Offset { steps: 1, micros: action.micros }
+  if @bounds_of(action.micros).lowest < 0 { fail :negative_duration }
+  extent = Extent { steps: 1, micros: action.micros }
   @add(:step(action), extent)
 }
 
 pub fn Sequence.add_repeat(edit self, take repeat: Repeat) fails Reason {
-  bodies = repeat.body.end().repeated(repeat.rounds)
-  rests = repeat.between.end().repeated(repeat.rounds - 1)
+  bodies = repeat.body.extent().repeated(@round_counts.size, repeat.rounds)
+  rests = repeat.between.extent().repeated(@round_counts.size, repeat.rounds - 1)
   @add(:repeat(repeat), bodies.plus(rests))
 }
 
-fn Sequence.add(edit self, take item: Item, extent: Offset) fails Reason {
-  end = @end().plus(extent)
+fn Sequence.add(edit self, take item: Item, extent: Extent) fails Reason {
+  end = @extent().plus(extent)
   @items.push(item)
   @starts.push(end)
 }
 
-fn Offset.plus(self, other: Offset) -> Offset fails Reason {
-  Offset {
+// A step's changes fit in 64 bits, so its bounds only overflow 128 if it runs over 2^63 times.
+fn Sequence.bounds_of(self, ramp: Ramp) -> Bounds fails Reason {
+  ramp.bounds(@round_counts) else fail :too_many_steps
+}
+
+fn Extent.plus(self, other: Extent) -> Extent fails Reason {
+  Extent {
     steps: @steps.checked_add(other.steps) else fail :too_many_steps,
-    micros: @micros.checked_add(other.micros) else fail :too_long,
+    micros: @micros.plus(other.micros) else fail :too_long,
   }
 }
 
-fn Offset.repeated(self, rounds: Int) -> Offset fails Reason {
-  Offset {
-    steps: @steps.checked_mul(rounds) else fail :too_many_steps,
-    micros: @micros.checked_mul(rounds) else fail :too_long,
+// The extent of the first `count` rounds of the repeat at `depth`, if this is that of one.
+fn Extent.repeated(self, depth: Size, count: Int) -> Extent fails Reason {
+  Extent {
+    steps: @steps.checked_mul(count) else fail :too_many_steps,
+    micros: @micros.sum(depth, count) else fail :too_long,
   }
 }
