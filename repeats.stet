@@ -11,7 +11,8 @@ import ./src/sequence { Found, Sequence }
 pub type Error = errors.Error
 pub type Reason = errors.Reason
 
-// The round that one repeat is in. `round` goes from 1 to `rounds`.
+// The round that one repeat is in. `round` goes from 1 to `rounds`, and `name` is the repeat's,
+// which is "round" unless it was given another.
 pub type Level = ramp.Level
 
 // A routine, kept folded.

@@ -68,10 +68,13 @@ test "a lookup gives the round at each level" {
   routine = parse("3x(4x(30s on / 15s off), 2m rest)")
   expect routine.step_count == 27 and routine.duration == 15m
 
-  levels: List<Level> = [Level { round: 2, rounds: 3 }, Level { round: 3, rounds: 4 }]
+  levels: List<Level> = [
+    Level { name: "round", round: 2, rounds: 3 },
+    Level { name: "round", round: 3, rounds: 4 },
+  ]
   step = Step { name: "on", position: 13, start: 6.5m, duration: 30s, levels }
   expect routine.at(6m + 40s) == Progress { step, step_remaining: 20s, routine_remaining: 500s }
-  expect routine.step(26)?.levels == [Level { round: 3, rounds: 3 }]
+  expect routine.step(26)?.levels == [Level { name: "round", round: 3, rounds: 3 }]
 }
 
 test "a group with no count adds no level" {
@@ -88,7 +91,8 @@ test "a routine far too large to write out is searched at once" {
 
 test "a routine can have as many steps as an Int can count, and no more" {
   most = Int.max_value()
-  expect parse("{most}x(0s a)").step(most - 1)?.levels == [Level { round: most, rounds: most }]
+  expect parse("{most}x(0s a)").step(most - 1)?.levels
+    == [Level { name: "round", round: most, rounds: most }]
 
   text = each("{most}x(0s a), 0s b", "2x({most}x(0s a))", "9223372036854775808x(0s a)")
   expect parse(text) fails Error { reason: :too_many_steps, .. }
@@ -129,7 +133,7 @@ test "a rest between rounds belongs to the round before it" {
   expect routine.step_count == 26 and routine.duration == 13m
   expect routine.at(9m) is some(now)
     and now.step.name == "rest"
-    and now.step.levels == [Level { round: 2, rounds: 3 }]
+    and now.step.levels == [Level { name: "round", round: 2, rounds: 3 }]
 }
 
 test "a rest between rounds has to end a repeat that has other steps" {
@@ -176,3 +180,36 @@ test "a rest is only judged in the rounds that it follows" {
 expect parse("{Int.max_value()}x(0s+1h on)") fails Error { reason: :too_long, .. }
 expect parse("1m+30s on") fails Error { reason: :change_outside_repeat, offset: 2, .. }
 expect parse("2x(1m+30s+5s on)") fails Error { reason: :changes_twice, offset: 9, .. }
+
+test "a repeat can have a name" {
+  expect parse("3x set(4x(30s on))").step(6)?.levels
+    == [Level { name: "set", round: 2, rounds: 3 }, Level { name: "round", round: 3, rounds: 4 }]
+}
+
+test "a change can follow any repeat around the step" {
+  expect listing("2x set(2x(10s+5s per set a))") == "10s a, 10s a, 15s a, 15s a"
+  changes = each("+1s-5s per set", "-5s per set+1s", " + 1s per round - 5s per set")
+  expect listing("2x set(2x(10s{changes} a))") == "10s a, 11s a, 5s a, 6s a"
+}
+
+test "a name that's used twice means the nearer repeat" {
+  expect listing("2x lap(2x lap(1x(1s+1s per lap a)))") == "1s a, 2s a, 1s a, 2s a"
+}
+
+test "two changes that are only negative together are refused" {
+  expect parse("2x set(2x(10s-5s-5s per set a))").duration == 20s
+  expect parse("2x set(2x(10s-5s-6s per set a))") fails Error { reason: :negative_duration, .. }
+}
+
+test "a huge change that never takes effect overflows nothing" {
+  most = Int.max_value()
+  rests = ", 0s+13000000d per set b between".repeat(100)
+  text = each("1x set({most}x(0s+13000000d per set a))", "{most}x set(1x(0s a{rests}))")
+  expect parse(text).step(most - 1)?.start == 0s
+}
+
+expect parse("2x set(1s a), 2x(1s+1s per set b)") fails Error {
+  reason: :unknown_repeat,
+  offset: 27,
+  ..,
+}

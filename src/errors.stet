@@ -18,6 +18,7 @@ pub table Reason        | message: Str {
   words_after_between   | `expected "between" or "between rounds" (a name with that word needs quotes)`
   misplaced_between     | "a step between rounds goes directly in a repeat, after its other steps"
   change_outside_repeat | "only a step in a repeat can change each round"
+  unknown_repeat        | "expected the name of a repeat that this step is in"
   changes_twice         | "this already has a change for that repeat"
   negative_duration     | "this step's duration falls below zero"
   too_many_steps        | "more steps than an Int can count"

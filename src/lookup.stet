@@ -59,7 +59,7 @@ fn find_in_repeat(
     count => target.has_reached(start.past_rounds(repeat, count, levels)),
   )
   round_start = start.past_rounds(repeat, done, levels)
-  levels.push(Level { round: done + 1, rounds: repeat.rounds })
+  levels.push(Level { name: repeat.name, round: done + 1, rounds: repeat.rounds })
   body_end = round_start.past(repeat.body.extent(), levels)
   if target.has_reached(body_end) {
     find_in_sequence(repeat.between, target, body_end, levels)

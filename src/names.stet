@@ -27,6 +27,19 @@ fn read_words(edit input: Scanner) -> Text {
   words.join(" ")
 }
 
+// Reads the word between a count and its bracket, as in 3x set(…).
+pub fn read_repeat_name(edit input: Scanner) -> Str { eat_word(edit input) else "round" }
+
+// Consumes a phrase such as "per set", and returns the depth of the nearest repeat with that name.
+pub fn eat_per(edit input: Scanner, repeat_names: [Str]) -> Size? {
+  if not eat_keyword(edit input, "per") { return none }
+  _ = input.skip_to_token()
+  start = input.offset()
+  word = eat_word(edit input)
+  repeat_names.find_last_where(name => word == name)
+    else fail error_at(input, start, :unknown_repeat)
+}
+
 // Consumes "between" or "between rounds", and returns whether it did.
 pub fn eat_between(edit input: Scanner) -> Bool {
   if not eat_keyword(edit input, "between") { return false }

@@ -1,7 +1,7 @@
 // Parses a routine's text into its folded form.
 import scan { Scanner }
 import ./errors { error_at, error_here }
-import ./names { eat_between, read_name }
+import ./names { eat_between, eat_per, read_name, read_repeat_name }
 import ./quantities { eat_round_count, eat_sign, read_duration }
 import ./ramp { Ramp }
 import ./sequence { Action, Repeat, RoundCount, Sequence }
@@ -15,7 +15,7 @@ data WrittenStep { action: Action, offset: Size }
 
 pub fn parse(text: Str) -> Sequence {
   var input = scan.new(text), routine = Sequence.new([])
-  rests = read_items(edit input, edit routine) catch TooDeep(_) {
+  rests = read_items(edit input, edit routine, []) catch TooDeep(_) {
     fail error_here(input, :too_deep)
   }
 
@@ -28,12 +28,13 @@ pub fn parse(text: Str) -> Sequence {
 }
 
 // Adds items to `body`, apart from the rests between rounds that end them, which it returns.
-fn read_items(edit input: Scanner, edit body: Sequence) -> List<WrittenStep> {
+// `repeat_names` has the names of the repeats around them, outermost first.
+fn read_items(edit input: Scanner, edit body: Sequence, repeat_names: [Str]) -> List<WrittenStep> {
   max_depth max_nesting + 1
 
   var rests = List<WrittenStep>()
   loop {
-    if read_item(edit input, edit body) is some(rest) {
+    if read_item(edit input, edit body, repeat_names) is some(rest) {
       rests.push(rest)
     } else {
       refuse_rests(input, rests)
@@ -44,17 +45,17 @@ fn read_items(edit input: Scanner, edit body: Sequence) -> List<WrittenStep> {
 }
 
 // Adds one item to `body`, or returns it if it's a rest between rounds.
-fn read_item(edit input: Scanner, edit body: Sequence) -> WrittenStep? {
+fn read_item(edit input: Scanner, edit body: Sequence, repeat_names: [Str]) -> WrittenStep? {
   next = input.skip_to_token()
   offset = input.offset()
   if next == '(' {
-    rests = read_group(edit input, edit body)
+    rests = read_group(edit input, edit body, repeat_names)
     refuse_rests(input, rests)
   } else if eat_round_count(edit input) is some(rounds) {
-    repeat = read_repeat(edit input, rounds, body.round_counts)
+    repeat = read_repeat(edit input, rounds, body.round_counts, repeat_names)
     body.add_repeat(repeat) catch reason { fail error_at(input, offset, reason) }
   } else {
-    step = WrittenStep { action: read_action(edit input, body.round_counts.size), offset }
+    step = WrittenStep { action: read_action(edit input, repeat_names), offset }
     if eat_between(edit input) { return step }
     add_step(input, edit body, step)
   }
@@ -63,10 +64,10 @@ fn read_item(edit input: Scanner, edit body: Sequence) -> WrittenStep? {
 }
 
 // Reads items as `read_items` does, but in brackets.
-fn read_group(edit input: Scanner, edit body: Sequence) -> List<WrittenStep> {
+fn read_group(edit input: Scanner, edit body: Sequence, repeat_names: [Str]) -> List<WrittenStep> {
   if not input.eat_token("(") { fail error_here(input, :expected_bracket) }
   bracket_offset = input.offset() - 1
-  rests = read_items(edit input, edit body)
+  rests = read_items(edit input, edit body, repeat_names)
   if input.skip_to_token() is none { fail error_at(input, bracket_offset, :unclosed_bracket) }
   if not input.eat(")") { fail error_here(input, :expected_separator) }
   rests
@@ -74,9 +75,15 @@ fn read_group(edit input: Scanner, edit body: Sequence) -> List<WrittenStep> {
 
 // Reads what follows a count such as 3x. The brackets are required, since it's not clear how much
 // of "4x 30s on / 15s off" is repeated.
-fn read_repeat(edit input: Scanner, rounds: RoundCount, outer_counts: [Int]) -> Repeat {
+fn read_repeat(
+  edit input: Scanner,
+  rounds: RoundCount,
+  outer_counts: [Int],
+  outer_names: [Str],
+) -> Repeat {
+  name = read_repeat_name(edit input)
   var body = Sequence.new(outer_counts + [rounds])
-  rests = read_group(edit input, edit body)
+  rests = read_group(edit input, edit body, outer_names + [name])
   if body.is_empty() { refuse_rests(input, rests) }
 
   // With one round the rests never happen, so they can't be negative or too long.
@@ -85,24 +92,25 @@ fn read_repeat(edit input: Scanner, rounds: RoundCount, outer_counts: [Int]) -> 
     for rest in take rests { add_step(input, edit between, rest) }
   }
 
-  Repeat { rounds, body, between }
+  Repeat { name, rounds, body, between }
 }
 
-// Reads a step that has `depth` repeats around it.
-fn read_action(edit input: Scanner, depth: Size) -> Action {
-  micros = read_ramp(edit input, depth)
+fn read_action(edit input: Scanner, repeat_names: [Str]) -> Action {
+  micros = read_ramp(edit input, repeat_names)
   Action { name: read_name(edit input), micros }
 }
 
-// Reads a duration, and how it changes in each round of the nearest repeat, as in 30s+5s.
-fn read_ramp(edit input: Scanner, depth: Size) -> Ramp {
+// Reads a duration, and how it changes each round, as in 30s+5s-10s per set.
+fn read_ramp(edit input: Scanner, repeat_names: [Str]) -> Ramp {
   var ramp = Ramp { first: read_duration(edit input).micros() }
   while eat_sign(edit input) is some(sign) {
     sign_offset = input.offset() - 1
-    if depth == 0 { fail error_at(input, sign_offset, :change_outside_repeat) }
-    ramp.changes.grow_to(depth, 0)
-    if ramp.changes[depth - 1] != 0 { fail error_at(input, sign_offset, :changes_twice) }
-    ramp.changes[depth - 1] = sign * read_duration(edit input).micros()
+    if repeat_names.is_empty() { fail error_at(input, sign_offset, :change_outside_repeat) }
+    amount = read_duration(edit input).micros()
+    depth = eat_per(edit input, repeat_names) else (repeat_names.size - 1)
+    ramp.changes.grow_to(depth + 1, 0)
+    if ramp.changes[depth] != 0 { fail error_at(input, sign_offset, :changes_twice) }
+    ramp.changes[depth] = sign * amount
   }
 
   ramp

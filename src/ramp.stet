@@ -4,7 +4,7 @@
 // length of any part of a routine is known without writing it out.
 
 // The round that one repeat is in. `round` goes from 1 to `rounds`.
-pub data Level { round: Int, rounds: Int }
+pub data Level { name: Text, round: Int, rounds: Int }
 
 // `first` is the number when every repeat is in its first round. `changes` says what each round
 // adds to it, for each repeat from the outermost in. Repeats past the end of that list add nothing.

@@ -1,6 +1,8 @@
 type Count = Int where 1 <= it <= 6
 
-fn in_rounds(rounds: [Int]) -> List<Level> { rounds.map(round => Level { round, rounds: 6 }) }
+fn in_rounds(rounds: [Int]) -> List<Level> {
+  rounds.map(round => Level { name: "round", round, rounds: 6 })
+}
 
 expect Ramp { first: 30, changes: [10, -5] }.at(in_rounds([3, 2, 6])) == 45
 

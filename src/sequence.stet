@@ -10,7 +10,7 @@ pub type RoundCount = Int where it >= 1
 pub data Action { name: Text, micros: Ramp }
 
 // `between` follows every round but the last, and may be empty.
-pub data Repeat { rounds: RoundCount, body: Sequence, between: Sequence }
+pub data Repeat { name: Text, rounds: RoundCount, body: Sequence, between: Sequence }
 
 type Item = step(Action) | repeat(Repeat)
 
