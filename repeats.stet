@@ -24,6 +24,7 @@ pub data Step {
   position: Int,    // The first step is at 0.
   start: Duration,  // This is measured from the start of the routine.
   duration: Duration,
+  value: Int?,          // This is the number after the step's @, if it has one.
   levels: List<Level>,  // There is one for each repeat around the step, outermost first.
 }
 
@@ -56,6 +57,7 @@ fn to_step(take found: Found) -> Step {
     position: found.start.steps,
     start: to_duration(found.start.micros) else panic("a step starts inside its routine"),
     duration: to_duration(found.micros) else panic("a step is no longer than its routine"),
+    value: found.value.map(value => Int(value)),
     levels: found.levels,
   }
 }

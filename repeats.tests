@@ -5,7 +5,8 @@ test "a list of steps has exact totals" {
 
 test "a step is found by its position" {
   routine = parse("30s on / 15s off")
-  expect routine.step(1) == Step { name: "off", position: 1, start: 30s, duration: 15s, levels: [] }
+  expect routine.step(1)
+    == Step { name: "off", position: 1, start: 30s, duration: 15s, value: none, levels: [] }
   expect routine.step(each(Int.min_value(), -1, 2, Int.max_value())) is none
 }
 
@@ -72,7 +73,7 @@ test "a lookup gives the round at each level" {
     Level { name: "round", round: 2, rounds: 3 },
     Level { name: "round", round: 3, rounds: 4 },
   ]
-  step = Step { name: "on", position: 13, start: 6.5m, duration: 30s, levels }
+  step = Step { name: "on", position: 13, start: 6.5m, duration: 30s, value: none, levels }
   expect routine.at(6m + 40s) == Progress { step, step_remaining: 20s, routine_remaining: 500s }
   expect routine.step(26)?.levels == [Level { name: "round", round: 3, rounds: 3 }]
 }
@@ -213,3 +214,26 @@ expect parse("2x set(1s a), 2x(1s+1s per set b)") fails Error {
   offset: 27,
   ..,
 }
+
+test "a step can carry a value, which climbs or falls as a duration does" {
+  routine = parse("2x set(3x(1m scales @ 80+5+20 per set), 10m chill @ -40 between)")
+  values: List<Int?> = [80, 85, 90, -40, 100, 105, 110]
+  expect List.filled_by(routine.step_count, position => routine.step(position)?.value) == values
+  expect parse("3x(1s cool @ 5-10)").step(2)?.value == -15
+}
+
+test "a value can reach either end of an Int, and no further" {
+  expect parse("2x(1s a @ {Int.max_value() - 1}+1)").step(1)?.value == Int.max_value()
+  expect parse("2x(1s a @ {Int.min_value() + 1}-1)").step(1)?.value == Int.min_value()
+
+  value = each(
+    "{Int.max_value() - 1}+1",
+    "{Int.min_value() + 1}-1",
+    "9223372036854775808",
+    "0-{Int.min_value()}",
+  )
+  expect parse("3x(1s a @ {value})") fails Error { reason: :value_out_of_range, .. }
+}
+
+expect parse("1s a @ fast") fails Error { reason: :expected_value, offset: 7, .. }
+expect parse("1s a @ 2.5") fails Error { reason: :expected_value, offset: 7, .. }

@@ -21,6 +21,8 @@ pub table Reason        | message: Str {
   unknown_repeat        | "expected the name of a repeat that this step is in"
   changes_twice         | "this already has a change for that repeat"
   negative_duration     | "this step's duration falls below zero"
+  expected_value        | "expected a whole number"
+  value_out_of_range    | "this value goes beyond what an Int can hold"
   too_many_steps        | "more steps than an Int can count"
   too_long              | "longer than a Duration can hold, which is about 36,000 years"
 }

@@ -7,7 +7,7 @@ pub type Target = position(Int) | micros(Int)
 // A point in a routine, as the steps and the time that come before it.
 pub data Offset { steps: Int = 0, micros: i128 = 0 }
 
-pub data Found { name: Text, micros: i128, levels: List<Level>, start: Offset }
+pub data Found { name: Text, micros: i128, value: i128?, levels: List<Level>, start: Offset }
 
 fn Target.has_reached(self, offset: Offset) -> Bool {
   match self {
@@ -41,6 +41,7 @@ fn find_in_sequence(
     :step(action) => Found {
       name: action.name,
       micros: action.micros.at(levels),
+      value: action.value?.at(levels),
       levels,
       start: item_start,
     }

@@ -1,8 +1,8 @@
 // Parses a routine's text into its folded form.
 import scan { Scanner }
-import ./errors { error_at, error_here }
+import ./errors { Error, error_at, error_here }
 import ./names { eat_between, eat_per, read_name, read_repeat_name }
-import ./quantities { eat_round_count, eat_sign, read_duration }
+import ./quantities { eat_round_count, eat_sign, read_duration, read_value }
 import ./ramp { Ramp }
 import ./sequence { Action, Repeat, RoundCount, Sequence }
 
@@ -96,17 +96,23 @@ fn read_repeat(
 }
 
 fn read_action(edit input: Scanner, repeat_names: [Str]) -> Action {
-  micros = read_ramp(edit input, repeat_names)
-  Action { name: read_name(edit input), micros }
+  micros = read_ramp(edit input, repeat_names, (edit rest) => read_duration(edit rest).micros())
+  name = read_name(edit input)
+  if not input.eat_token("@") { return Action { name, micros, value: none } }
+  Action { name, micros, value: read_ramp(edit input, repeat_names, read_value) }
 }
 
-// Reads a duration, and how it changes each round, as in 30s+5s-10s per set.
-fn read_ramp(edit input: Scanner, repeat_names: [Str]) -> Ramp {
-  var ramp = Ramp { first: read_duration(edit input).micros() }
+// Reads an amount, and how it changes each round, as in 30s+5s-10s per set.
+fn read_ramp(
+  edit input: Scanner,
+  repeat_names: [Str],
+  read_amount: fn(edit Scanner) -> Int fails Error,
+) -> Ramp {
+  var ramp = Ramp { first: read_amount(edit input) }
   while eat_sign(edit input) is some(sign) {
     sign_offset = input.offset() - 1
     if repeat_names.is_empty() { fail error_at(input, sign_offset, :change_outside_repeat) }
-    amount = read_duration(edit input).micros()
+    amount = read_amount(edit input)
     depth = eat_per(edit input, repeat_names) else (repeat_names.size - 1)
     ramp.changes.grow_to(depth + 1, 0)
     if ramp.changes[depth] != 0 { fail error_at(input, sign_offset, :changes_twice) }

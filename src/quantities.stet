@@ -40,6 +40,18 @@ pub fn eat_sign(edit input: Scanner) -> Int? {
   if input.eat_token("+") { 1 } else if input.eat_token("-") { -1 } else { none }
 }
 
+// Reads a whole number, which may be negative.
+pub fn read_value(edit input: Scanner) -> Int {
+  _ = input.skip_to_token()
+  start = input.offset()
+  _ = input.eat("-")
+  if input.eat_while(digits).is_empty() or input.peek_byte() == '.' {
+    fail error_at(input, start, :expected_value)
+  }
+
+  input.text_since(start).to_int() else fail error_at(input, start, :value_out_of_range)
+}
+
 // Reads a duration such as 30s, 1.5h or 1m 30s.
 pub fn read_duration(edit input: Scanner) -> Duration {
   if not is_at_number(edit input) { fail error_here(input, :expected_duration) }

@@ -12,6 +12,10 @@ pub data Ramp { first: i128 = 0, changes: List<i128> = [] }
 
 pub data Bounds { lowest: i128, highest: i128 }
 
+pub fn Bounds.fit_in_int(self) -> Bool {
+  Int.min_value() <= @lowest and @highest <= Int.max_value()
+}
+
 fn Ramp.change(self, depth: Int) -> i128 { @changes.get(depth) else 0 }
 
 pub fn Ramp.at(self, levels: [Level]) -> i128 {

@@ -7,7 +7,7 @@ import ./ramp { Bounds, Level, Ramp }
 pub type RoundCount = Int where it >= 1
 
 // A step as it's written.
-pub data Action { name: Text, micros: Ramp }
+pub data Action { name: Text, micros: Ramp, value: Ramp? }
 
 // `between` follows every round but the last, and may be empty.
 pub data Repeat { name: Text, rounds: RoundCount, body: Sequence, between: Sequence }
@@ -33,6 +33,7 @@ pub fn Sequence.extent(self) -> read Extent { @starts[@items.size] }
 
 pub fn Sequence.add_step(edit self, take action: Action) fails Reason {
   if @bounds_of(action.micros).lowest < 0 { fail :negative_duration }
+  if action.value is some(value) and not @bounds_of(value).fit_in_int() { fail :value_out_of_range }
   extent = Extent { steps: 1, micros: action.micros }
   @add(:step(action), extent)
 }
