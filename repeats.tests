@@ -193,6 +193,8 @@ test "a change can follow any repeat around the step" {
   expect listing("2x set(2x(10s{changes} a))") == "10s a, 11s a, 5s a, 6s a"
 }
 
+expect listing("2x set(2x(10s+5s per set-1s a))") == "10s a, 9s a, 15s a, 14s a"
+
 test "a name that's used twice means the nearer repeat" {
   expect listing("2x lap(2x lap(1x(1s+1s per lap a)))") == "1s a, 2s a, 1s a, 2s a"
 }

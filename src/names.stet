@@ -62,18 +62,30 @@ fn is_at_keyword(input: Scanner, keyword: Str) -> Bool {
 // Skips whitespace, and says whether a word comes next.
 fn is_at_word(edit input: Scanner) -> Bool {
   _ = input.skip_to_token()
-  input.peek() is some(c) and unicode.is_letter(c)
+  is_at_letter(input)
 }
 
 fn eat_word(edit input: Scanner) -> Str? {
   if not is_at_word(edit input) { return none }
-  input.eat_chars_while(continues_word)
+  start = input.offset()
+  loop {
+    _ = input.eat_chars_while(continues_word)
+    if not eat_hyphen(edit input) { return input.text_since(start) }
+  }
 }
+
+// Consumes the hyphen in "push-ups", but not the minus sign in "per set-5s".
+fn eat_hyphen(edit input: Scanner) -> Bool {
+  var ahead = copy input
+  ahead.eat("-") and is_at_letter(ahead) and input.eat("-")
+}
+
+fn is_at_letter(input: Scanner) -> Bool { input.peek() is some(c) and unicode.is_letter(c) }
 
 // A word has no digits, or else "30s on x4" and "30s on-5s" would silently be one 30s step each.
 // Many scripts need marks or joiners to spell an ordinary word.
 fn continues_word(c: Char) -> Bool {
   unicode.is_letter(c)
-    or c is '-' | '_' | '\'' | '’' | '\u{200c}' | '\u{200d}'
+    or c is '_' | '\'' | '’' | '\u{200c}' | '\u{200d}'
     or unicode.category(c) is :nonspacing_mark | :spacing_mark
 }
