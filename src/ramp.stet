@@ -2,6 +2,7 @@
 //
 // A sum of ramps is a ramp, and so is one ramp's sum over the rounds of a repeat. That's how the
 // length of any part of a routine is known without writing it out.
+part ramp_lemmas
 
 // The round that one repeat is in. `round` goes from 1 to `rounds`.
 pub data Level { name: Text, round: Int, rounds: Int }
@@ -19,45 +20,111 @@ pub fn Bounds.fit_in_int(self) -> Bool {
 fn Ramp.change(self, depth: Int) -> i128 { @changes.get(depth) else 0 }
 
 pub fn Ramp.at(self, levels: [Level]) -> i128 {
+  claim result == @value_in(levels)
+
   var value = @first
-  for depth, level in levels { value += @change(depth) * (level.round - 1) }
+  for depth, level in levels {
+    invariant value == @value_in(levels[..depth])
+
+    value += @change(depth) * (level.round - 1)
+  }
+
   value
 }
 
 // The sum over the first `count` rounds of the repeat that's just inside `levels`.
 pub fn Ramp.sum_at(self, levels: [Level], count: Int) -> i128 {
+  claim if count >= 0 { result == @total_in(levels, count) }
+
+  proof closed_form(self, levels, count)
   @at(levels) * count + @change(levels.size) * sum_below(count)
 }
 
 // The sum over the first `count` rounds of the repeat at `depth`, as a ramp in the repeats around
 // that one. It's none if it overflows.
 pub fn Ramp.sum(self, depth: Size, count: Int) -> Ramp? {
+  claim if result is some(sum) and count >= 0 {
+    every around: Rounds {
+      if around.levels.size == depth {
+        sum.value_in(around.levels) == @total_in(around.levels, count)
+      }
+    }
+  }
+
   climb = try @change(depth).checked_mul(sum_below(count))
   first = try (try @first.checked_mul(count)).checked_add(climb)
   var changes = List<i128>()
-  for change in @changes.first_items(depth) { changes.push(try change.checked_mul(count)) }
-  Ramp { first, changes }
+  for done, change in @changes.first_items(depth) {
+    invariant changes.size == done and every i in 0..done { changes[i] == @changes[i] * count }
+
+    changes.push(try change.checked_mul(count))
+  }
+
+  total = Ramp { first, changes }
+  prove every around: Rounds {
+    if around.levels.size == depth and count >= 0 {
+      total.value_in(around.levels) == @total_in(around.levels, count)
+    }
+  } by {
+    values_scale(self, total, count, around.levels)
+    closed_form(self, around.levels, count)
+  }
+
+  total
 }
 
 // Returns none if it overflows.
 pub fn Ramp.plus(self, other: Ramp) -> Ramp? {
+  claim if result is some(sum) {
+    every around: Rounds {
+      sum.value_in(around.levels) == @value_in(around.levels) + other.value_in(around.levels)
+    }
+  }
+
   first = try @first.checked_add(other.first)
   var changes = List<i128>()
   for depth in 0..max(@changes.size, other.changes.size) {
+    invariant changes.size == depth
+    invariant every i in 0..depth { changes[i] == @change_at(i) + other.change_at(i) }
+
     changes.push(try @change(depth).checked_add(other.change(depth)))
   }
 
-  Ramp { first, changes }
+  total = Ramp { first, changes }
+  prove every around: Rounds {
+    total.value_in(around.levels) == @value_in(around.levels) + other.value_in(around.levels)
+  } by {
+    values_add(self, other, total, around.levels)
+  }
+
+  total
 }
 
 // The least and the most that the ramp reaches, inside repeats with these numbers of rounds. It's
 // none if either overflows.
 pub fn Ramp.bounds(self, round_counts: [Int]) -> Bounds? {
+  claim if result is some(bounds) {
+    every around: Rounds {
+      if are_within(around.levels, round_counts) {
+        bounds.lowest <= @value_in(around.levels) <= bounds.highest
+      }
+    }
+  }
+
   var lowest = @first, highest = @first
   for depth, count in round_counts {
+    invariant lowest == @lowest_in(round_counts[..depth])
+      and highest == @highest_in(round_counts[..depth])
+
     swing = try @change(depth).checked_mul(i128(count) - 1)
     lowest = try lowest.checked_add(min(swing, 0))
     highest = try highest.checked_add(max(swing, 0))
+  }
+
+  prove every around: Rounds {
+    if are_within(around.levels, round_counts) { lowest <= @value_in(around.levels) <= highest }
+  } by {
+    values_are_bounded(self, around.levels, round_counts)
   }
 
   Bounds { lowest, highest }
@@ -65,3 +132,30 @@ pub fn Ramp.bounds(self, round_counts: [Int]) -> Bounds? {
 
 // Returns 0 + 1 + … + (count - 1).
 fn sum_below(count: Int) -> i128 { i128(count) * (i128(count) - 1) / 2 }
+
+// The claims above are written in these terms.
+
+// What a ramp means: its exact value in some rounds.
+pub spec fn Ramp.value_in(self, levels: [Level]) -> Int {
+  level = levels.last() else return @first
+  @value_in(levels[..levels.size - 1]) + @change_at(levels.size - 1) * (level.round - 1)
+}
+
+spec fn Ramp.change_at(self, depth: Int) -> Int {
+  if 0 <= depth < @changes.size { @changes[depth] } else { 0 }
+}
+
+// Its values in the first `count` rounds of the repeat just inside `levels`, added one at a time.
+pub spec fn Ramp.total_in(self, levels: [Level], count: Int) -> Int {
+  if count <= 0 { return 0 }
+  @total_in(levels, count - 1) + @value_in(levels) + @change_at(levels.size) * (count - 1)
+}
+
+// Lets a claim range over lists of levels of any size.
+pub spec data Rounds { levels: List<Level> }
+
+// Whether each level is in one of the rounds that its repeat has.
+pub spec fn are_within(levels: [Level], round_counts: [Int]) -> Bool {
+  levels.size == round_counts.size
+    and every i in 0..levels.size { 1 <= levels[i].round <= round_counts[i] }
+}
