@@ -5,7 +5,7 @@ pub module
 import ./src/errors
 import ./src/notation
 import ./src/ramp
-import ./src/sequence { Found, Sequence }
+import ./src/sequence { Found, Sequence, total_micros }
 
 // Why a text was refused, and where.
 pub type Error = errors.Error
@@ -17,6 +17,10 @@ pub type Level = ramp.Level
 
 // A routine, kept folded.
 pub type Routine { pub readonly duration: Duration, pub readonly step_count: Int, folded: Sequence }
+  where folded.round_counts.is_empty()
+  // The totals are exact.
+  claim @step_count == @folded.written_out([]).size
+  claim @duration.micros() == total_micros(@folded.written_out([]))
 
 // One step of the routine as it would be written out.
 pub data Step {

@@ -1,8 +1,8 @@
 // The folded form of a routine: a tree of repeats, which knows where each of its items starts.
-part lookup
+part lookup, written_out, sequence_lemmas
 
 import ./errors { Reason }
-import ./ramp { Bounds, Level, Ramp }
+import ./ramp { Bounds, Level, Ramp, Rounds }
 
 pub type RoundCount = Int where it >= 1
 
@@ -24,12 +24,21 @@ pub type Sequence {
   // The extent of the items before each one, and then of them all.
   starts: List<Extent> = [Extent {}],
 }
+  claim @starts.size == @items.size + 1
+  claim every around: Rounds {
+    if around.levels.size == @round_counts.size { are_measured(@items, @starts, around.levels) }
+  }
 
 pub fn Sequence.new(take round_counts: List<Int>) -> Sequence { Sequence { round_counts } }
 
 pub fn Sequence.is_empty(self) -> Bool { @items.is_empty() }
 
-pub fn Sequence.extent(self) -> read Extent { @starts[@items.size] }
+pub fn Sequence.extent(self) -> read Extent {
+  claim if @round_counts.is_empty() { result.measures(@written_out([]), []) }
+
+  proof if @round_counts.is_empty() { start_is_right(self, @items.size, Rounds { levels: [] }) }
+  @starts[@items.size]
+}
 
 pub fn Sequence.add_step(edit self, take action: Action) fails Reason {
   if @bounds_of(action.micros).lowest < 0 { fail :negative_duration }
@@ -39,13 +48,39 @@ pub fn Sequence.add_step(edit self, take action: Action) fails Reason {
 }
 
 pub fn Sequence.add_repeat(edit self, take repeat: Repeat) fails Reason {
+  require repeat.body.round_counts == @round_counts + [repeat.rounds]
+  require repeat.between.round_counts == @round_counts + [repeat.rounds - 1]
+
   bodies = repeat.body.extent().repeated(@round_counts.size, repeat.rounds)
   rests = repeat.between.extent().repeated(@round_counts.size, repeat.rounds - 1)
-  @add(:repeat(repeat), bodies.plus(rests))
+  extent = bodies.plus(rests)
+  prove every around: Rounds {
+    if around.levels.size == @round_counts.size {
+      extent.measures(repeat.rounds_written_out(repeat.rounds, around.levels), around.levels)
+    }
+  } by {
+    rounds_add_up(repeat, repeat.rounds, around.levels)
+  }
+
+  @add(:repeat(repeat), extent)
 }
 
 fn Sequence.add(edit self, take item: Item, extent: Extent) fails Reason {
+  proved require every around: Rounds {
+    if around.levels.size == @round_counts.size {
+      extent.measures(item.written_out(around.levels), around.levels)
+    }
+  }
+
   end = @extent().plus(extent)
+  prove every around: Rounds {
+    if around.levels.size == @round_counts.size {
+      are_measured(@items + [item], @starts + [end], around.levels)
+    }
+  } by {
+    one_more_is_measured(@items, @starts, item, end, around.levels)
+  }
+
   @items.push(item)
   @starts.push(end)
 }

@@ -1,0 +1,65 @@
+// The inductions behind the claims in sequence.stet and lookup.stet.
+part of sequence
+
+// The extent of a repeat's first rounds follows from those of its body and its rest.
+proof fn rounds_add_up(repeat: Repeat, count: Int, levels: [Level]) {
+  require 0 <= count <= repeat.rounds
+  require repeat.body.round_counts.size == levels.size + 1
+  require repeat.between.round_counts.size == levels.size + 1
+
+  spec lines = repeat.rounds_written_out(count, levels)
+  spec body = repeat.body.starts[repeat.body.items.size]
+  spec between = repeat.between.starts[repeat.between.items.size]
+  spec rests = min(count, repeat.rounds - 1)
+  claim lines.size == body.steps * count + between.steps * rests
+  claim total_micros(lines)
+    == body.micros.total_in(levels, count) + between.micros.total_in(levels, rests)
+
+  if count > 0 {
+    rounds_add_up(repeat, count - 1, levels)
+    inside = levels + [Level { name: repeat.name, round: count, rounds: repeat.rounds }]
+    start_is_right(repeat.body, repeat.body.items.size, Rounds { levels: inside })
+    start_is_right(repeat.between, repeat.between.items.size, Rounds { levels: inside })
+    prove inside[..levels.size] == levels
+  }
+}
+
+// Applies Sequence's claim to one item in given rounds.
+proof fn start_is_right(sequence: Sequence, count: Int, around: Rounds) {
+  require 0 <= count <= sequence.items.size and around.levels.size == sequence.round_counts.size
+  claim sequence.starts[count].measures(
+    items_written_out(sequence.items[..count], around.levels),
+    around.levels,
+  )
+
+  prove are_measured(sequence.items, sequence.starts, around.levels)
+}
+
+proof fn one_more_is_measured(
+  items: [Item],
+  starts: [Extent],
+  item: Item,
+  end: Extent,
+  levels: [Level],
+) {
+  require are_measured(items, starts, levels)
+  require end.steps == starts[items.size].steps + item.written_out(levels).size
+  require end.micros.value_in(levels)
+    == starts[items.size].micros.value_in(levels) + total_micros(item.written_out(levels))
+  claim are_measured(items + [item], starts + [end], levels)
+
+  prove every count in 0..=items.size { (items + [item])[..count] == items[..count] }
+
+  items_split(items + [item], items.size, levels)
+}
+
+proof fn items_split(items: [Item], index: Int, levels: [Level]) {
+  require 0 <= index < items.size
+
+  spec through = items_written_out(items[..index + 1], levels)
+  claim through == items_written_out(items[..index], levels) + items[index].written_out(levels)
+  claim items_written_out(items, levels) == through + items_written_out(items[index + 1..], levels)
+
+  flat_map_join(items[..index], [items[index]], item => item.written_out(levels))
+  flat_map_join(items[..index + 1], items[index + 1..], item => item.written_out(levels))
+}

@@ -1,0 +1,47 @@
+// What a routine means: the list of steps that you get by writing it out, round by round. The
+// claims measure the folded form against this, so it never reads the extents that are kept in
+// `starts`.
+part of sequence
+
+// One step of a routine that has been written out.
+pub spec data Line { name: Text, micros: Int, value: Int?, levels: List<Level> }
+
+pub spec fn Sequence.written_out(self, levels: [Level]) -> List<Line> {
+  items_written_out(@items, levels)
+}
+
+spec fn items_written_out(items: [Item], levels: [Level]) -> List<Line> {
+  items.flat_map(item => item.written_out(levels))
+}
+
+spec fn Item.written_out(self, levels: [Level]) -> List<Line> {
+  match self {
+    :step(action) => [action.line(levels)]
+    :repeat(repeat) => repeat.rounds_written_out(repeat.rounds, levels)
+  }
+}
+
+// Rounds 1 to `round`, each with the rest that follows it.
+spec fn Repeat.rounds_written_out(self, round: Int, levels: [Level]) -> List<Line> {
+  if not (1 <= round <= @rounds) { return [] }
+  inside = levels + [Level { name: @name, round, rounds: @rounds }]
+  lines = @rounds_written_out(round - 1, levels) + @body.written_out(inside)
+  if round < @rounds { lines + @between.written_out(inside) } else { lines }
+}
+
+spec fn Action.line(self, levels: [Level]) -> Line {
+  Line { name: @name, micros: @micros.value_in(levels), value: @value?.value_in(levels), levels }
+}
+
+pub spec fn total_micros(lines: [Line]) -> Int { lines.sum(line => line.micros) }
+
+spec fn Extent.measures(self, lines: [Line], levels: [Level]) -> Bool {
+  @steps == lines.size and @micros.value_in(levels) == total_micros(lines)
+}
+
+// Whether `starts` is right in these rounds.
+spec fn are_measured(items: [Item], starts: [Extent], levels: [Level]) -> Bool {
+  starts.size == items.size + 1 and every count, start in starts {
+    start.measures(items_written_out(items[..count], levels), levels)
+  }
+}
