@@ -7,6 +7,8 @@ import ./src/notation
 import ./src/ramp
 import ./src/sequence { Found, Sequence, total_micros }
 
+pub type Line = sequence.Line
+
 // Why a text was refused, and where.
 pub type Error = errors.Error
 pub type Reason = errors.Reason
@@ -19,8 +21,8 @@ pub type Level = ramp.Level
 pub type Routine { pub readonly duration: Duration, pub readonly step_count: Int, folded: Sequence }
   where folded.round_counts.is_empty()
   // The totals are exact.
-  claim @step_count == @folded.written_out([]).size
-  claim @duration.micros() == total_micros(@folded.written_out([]))
+  claim @step_count == @written_out().size
+  claim @duration.micros() == total_micros(@written_out())
 
 // One step of the routine as it would be written out.
 pub data Step {
@@ -45,11 +47,28 @@ pub fn parse(text: Str) -> Routine fails Error {
 }
 
 // Returns the step at a position in `0..step_count`, and none for any other.
-pub fn Routine.step(self, position: Int) -> Step? { to_step(try @folded.find(:position(position))) }
+pub fn Routine.step(self, position: Int) -> Step? {
+  claim (result is not none) == (0 <= position < @step_count)
+  claim if result is some(step) { step.position == position and @has_step(step) }
+
+  to_step(try @folded.find(:position(position)))
+}
 
 // Returns the step that's running once `elapsed` has passed, and the time remaining. A step has its
 // first moment but not its last, so this is none from `duration` on, and before 0.
 pub fn Routine.at(self, elapsed: Duration) -> Progress? {
+  claim (result is not none) == (0s <= elapsed < @duration)
+  claim if result is some(now) { @has_step(now.step) }
+
+  // That step is running, and the time remaining is exact.
+  claim if result is some(now) {
+    now.step.start <= elapsed
+      and now.step_remaining > 0s
+      and elapsed.micros() + now.step_remaining.micros()
+        == now.step.start.micros() + now.step.duration.micros()
+      and elapsed.micros() + now.routine_remaining.micros() == @duration.micros()
+  }
+
   step = to_step(try @folded.find(:micros(elapsed.micros())))
   step_remaining = step.duration - (elapsed - step.start)
   Progress { step, step_remaining, routine_remaining: @duration - elapsed }
@@ -67,3 +86,16 @@ fn to_step(take found: Found) -> Step {
 }
 
 fn to_duration(micros: i128) -> Duration? { Duration.checked_from_micros(try Int.of(micros)) }
+
+// The routine with every repeat expanded. Only claims can use it.
+pub spec fn Routine.written_out(self) -> List<Line> { @folded.written_out([]) }
+
+// Whether the written-out routine has just this step at its position, starting at its time.
+pub spec fn Routine.has_step(self, step: Step) -> Bool {
+  line = @written_out().get(step.position) else return false
+  step.start.micros() == total_micros(@written_out()[..step.position])
+    and step.name == line.name
+    and step.duration.micros() == line.micros
+    and step.value == line.value
+    and step.levels == line.levels
+}

@@ -18,6 +18,12 @@ fn Target.has_reached(self, offset: Offset) -> Bool {
 
 // Returns the step whose start the target has reached, and whose end it hasn't.
 pub fn Sequence.find(self, target: Target) -> Found? {
+  require @round_counts.is_empty()
+  claim (result is not none) == target.is_in(@written_out([]), Offset {})
+  claim if result is some(found) {
+    found.answers(target) and found.is_in(@written_out([]), Offset {})
+  }
+
   if not target.has_reached(Offset {}) or target.has_reached(Offset {}.past(@extent(), [])) {
     return none
   }
@@ -25,18 +31,29 @@ pub fn Sequence.find(self, target: Target) -> Found? {
   find_in_sequence(self, target, Offset {}, [])
 }
 
-// The target has to be inside the sequence, which begins at `start` in the rounds of `levels`.
+// Searches a sequence that begins at `start`, in the rounds that `levels` gives.
 fn find_in_sequence(
   sequence: Sequence,
   target: Target,
   start: Offset,
   take levels: List<Level>,
 ) -> Found {
-  index = last_reached(
-    sequence.items.size,
-    i => target.has_reached(start.past(sequence.starts[i], levels)),
-  )
+  spec lines = sequence.written_out(old levels)
+  proved require levels.size == sequence.round_counts.size and target.is_in(lines, start)
+  claim result.answers(target) and result.is_in(lines, start)
+
+  index = sequence.items_before(target, start, levels)
   item_start = start.past(sequence.starts[index], levels)
+  proof start_is_right(sequence, index, Rounds { levels })
+  proof start_is_right(sequence, index + 1, Rounds { levels })
+  proof items_split(sequence.items, index, levels)
+  proof found_in_part(
+    lines,
+    items_written_out(sequence.items[..index], levels),
+    sequence.items[index].written_out(levels),
+    start,
+    item_start,
+  )
   match sequence.items[index] {
     :step(action) => Found {
       name: action.name,
@@ -55,18 +72,75 @@ fn find_in_repeat(
   start: Offset,
   take levels: List<Level>,
 ) -> Found {
-  done = last_reached(
-    repeat.rounds,
-    count => target.has_reached(start.past_rounds(repeat, count, levels)),
-  )
+  spec lines = repeat.rounds_written_out(repeat.rounds, old levels)
+  proved require repeat.is_at_depth(levels.size) and target.is_in(lines, start)
+  claim result.answers(target) and result.is_in(lines, start)
+
+  done = repeat.rounds_before(target, start, levels)
   round_start = start.past_rounds(repeat, done, levels)
+  spec earlier = repeat.rounds_written_out(done, levels)
+  proof rounds_only_append(repeat, done + 1, repeat.rounds, levels)
   levels.push(Level { name: repeat.name, round: done + 1, rounds: repeat.rounds })
   body_end = round_start.past(repeat.body.extent(), levels)
+  spec body = repeat.body.written_out(levels)
+  proof start_is_right(repeat.body, repeat.body.items.size, Rounds { levels })
   if target.has_reached(body_end) {
+    proof found_in_part(lines, earlier + body, repeat.between.written_out(levels), start, body_end)
     find_in_sequence(repeat.between, target, body_end, levels)
   } else {
+    proof found_in_part(lines, earlier, body, start, round_start)
     find_in_sequence(repeat.body, target, round_start, levels)
   }
+}
+
+// Counts the items that have ended by the target.
+fn Sequence.items_before(self, target: Target, start: Offset, levels: [Level]) -> Int {
+  proved require levels.size == @round_counts.size and target.is_in(@written_out(levels), start)
+  claim 0 <= result < @items.size
+  claim target.is_past(items_written_out(@items[..result], levels), start)
+  claim not target.is_past(items_written_out(@items[..result + 1], levels), start)
+
+  var low = 0, high = @items.size
+  while high - low > 1 {
+    invariant 0 <= low < high <= @items.size
+    invariant target.is_past(items_written_out(@items[..low], levels), start)
+    invariant not target.is_past(items_written_out(@items[..high], levels), start)
+
+    middle = low + (high - low) / 2
+    proof start_is_right(self, middle, Rounds { levels })
+    if target.has_reached(start.past(@starts[middle], levels)) {
+      low = middle
+    } else {
+      high = middle
+    }
+  }
+
+  low
+}
+
+// Counts the rounds that have ended by the target.
+fn Repeat.rounds_before(self, target: Target, start: Offset, levels: [Level]) -> Int {
+  proved require @is_at_depth(levels.size)
+    and target.is_in(@rounds_written_out(@rounds, levels), start)
+  claim 0 <= result < @rounds
+  claim target.is_past(@rounds_written_out(result, levels), start)
+  claim not target.is_past(@rounds_written_out(result + 1, levels), start)
+
+  var low = 0, high: Int = @rounds
+  while high - low > 1 {
+    invariant 0 <= low < high <= @rounds
+    invariant target.is_past(@rounds_written_out(low, levels), start)
+    invariant not target.is_past(@rounds_written_out(high, levels), start)
+
+    middle = low + (high - low) / 2
+    if target.has_reached(start.past_rounds(self, middle, levels)) {
+      low = middle
+    } else {
+      high = middle
+    }
+  }
+
+  low
 }
 
 fn Offset.past(self, extent: Extent, levels: [Level]) -> Offset {
@@ -75,6 +149,12 @@ fn Offset.past(self, extent: Extent, levels: [Level]) -> Offset {
 
 // Moves past a repeat's first `count` rounds, and the rest after each of them.
 fn Offset.past_rounds(self, repeat: Repeat, count: Int, levels: [Level]) -> Offset {
+  proved require repeat.is_at_depth(levels.size)
+  claim if 0 <= count < repeat.rounds {
+    result.is_after(self, repeat.rounds_written_out(count, levels))
+  }
+
+  proof if 0 <= count < repeat.rounds { rounds_add_up(repeat, count, levels) }
   body = repeat.body.extent()
   between = repeat.between.extent()
   Offset {
@@ -83,13 +163,39 @@ fn Offset.past_rounds(self, repeat: Repeat, count: Int, levels: [Level]) -> Offs
   }
 }
 
-// Returns the last number in `0..count` that's reached, given that 0 is and `count` isn't.
-fn last_reached(count: Int, is_reached: fn(Int) -> Bool) -> Int {
-  var low = 0, high = count
-  while high - low > 1 {
-    middle = low + (high - low) / 2
-    if is_reached(middle) { low = middle } else { high = middle }
-  }
+// The claims above are written in these terms.
 
-  low
+// Whether this is where some lines end, if they begin at `start`.
+spec fn Offset.is_after(self, start: Offset, lines: [Line]) -> Bool {
+  @steps == start.steps + lines.size and @micros == start.micros + total_micros(lines)
+}
+
+// Whether the target falls among these lines, if they begin at `start`.
+pub spec fn Target.is_in(self, lines: [Line], start: Offset) -> Bool {
+  @has_reached(start) and not @is_past(lines, start)
+}
+
+spec fn Target.is_past(self, lines: [Line], start: Offset) -> Bool {
+  match self {
+    :position(position) => position >= start.steps + lines.size
+    :micros(micros) => micros >= start.micros + total_micros(lines)
+  }
+}
+
+pub spec fn Found.answers(self, target: Target) -> Bool {
+  match target {
+    :position(position) => position == @start.steps
+    :micros(micros) => @start.micros <= micros < @start.micros + @micros
+  }
+}
+
+// Whether this is one of the lines, at its true position and time, if they begin at `start`.
+pub spec fn Found.is_in(self, lines: [Line], start: Offset) -> Bool {
+  index = @start.steps - start.steps
+  line = lines.get(index) else return false
+  @start.micros == start.micros + total_micros(lines[..index])
+    and @name == line.name
+    and @micros == line.micros
+    and @value == line.value
+    and @levels == line.levels
 }

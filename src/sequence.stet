@@ -25,6 +25,9 @@ pub type Sequence {
   starts: List<Extent> = [Extent {}],
 }
   claim @starts.size == @items.size + 1
+  claim every item in @items {
+    if item is :repeat(repeat) { repeat.is_at_depth(@round_counts.size) }
+  }
   claim every around: Rounds {
     if around.levels.size == @round_counts.size { are_measured(@items, @starts, around.levels) }
   }
@@ -66,6 +69,7 @@ pub fn Sequence.add_repeat(edit self, take repeat: Repeat) fails Reason {
 }
 
 fn Sequence.add(edit self, take item: Item, extent: Extent) fails Reason {
+  proved require if item is :repeat(repeat) { repeat.is_at_depth(@round_counts.size) }
   proved require every around: Rounds {
     if around.levels.size == @round_counts.size {
       extent.measures(item.written_out(around.levels), around.levels)

@@ -4,8 +4,7 @@ part of sequence
 // The extent of a repeat's first rounds follows from those of its body and its rest.
 proof fn rounds_add_up(repeat: Repeat, count: Int, levels: [Level]) {
   require 0 <= count <= repeat.rounds
-  require repeat.body.round_counts.size == levels.size + 1
-  require repeat.between.round_counts.size == levels.size + 1
+  require repeat.is_at_depth(levels.size)
 
   spec lines = repeat.rounds_written_out(count, levels)
   spec body = repeat.body.starts[repeat.body.items.size]
@@ -62,4 +61,35 @@ proof fn items_split(items: [Item], index: Int, levels: [Level]) {
 
   flat_map_join(items[..index], [items[index]], item => item.written_out(levels))
   flat_map_join(items[..index + 1], items[index + 1..], item => item.written_out(levels))
+}
+
+proof fn rounds_only_append(repeat: Repeat, fewer: Int, more: Int, levels: [Level]) {
+  require 0 <= fewer <= more <= repeat.rounds
+  claim repeat.rounds_written_out(fewer, levels)
+    .is_prefix_of(repeat.rounds_written_out(more, levels))
+
+  if fewer < more { rounds_only_append(repeat, fewer, more - 1, levels) }
+}
+
+// A step that's found in one part of some lines is found in them all.
+proof fn found_in_part(
+  lines: [Line],
+  earlier: [Line],
+  stretch: [Line],
+  start: Offset,
+  stretch_start: Offset,
+) {
+  require (earlier + stretch).is_prefix_of(lines)
+  require stretch_start.is_after(start, earlier)
+  claim every found: Found {
+    if found.is_in(stretch, stretch_start) { found.is_in(lines, start) }
+  }
+
+  prove every found: Found {
+    if found.is_in(stretch, stretch_start) { found.is_in(lines, start) }
+  } by {
+    index = found.start.steps - stretch_start.steps
+    prove lines[..earlier.size + index] == earlier + stretch[..index]
+    prove lines[earlier.size + index] == stretch[index]
+  }
 }

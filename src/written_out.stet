@@ -45,3 +45,8 @@ spec fn are_measured(items: [Item], starts: [Extent], levels: [Level]) -> Bool {
     start.measures(items_written_out(items[..count], levels), levels)
   }
 }
+
+// Whether a repeat was built to go inside this many others.
+spec fn Repeat.is_at_depth(self, depth: Int) -> Bool {
+  @body.round_counts.size == depth + 1 and @between.round_counts.size == depth + 1
+}
