@@ -5,7 +5,7 @@ pub module
 import ./src/errors
 import ./src/notation
 import ./src/ramp
-import ./src/sequence { Found, Sequence, total_micros }
+import ./src/sequence { Found, Sequence, has_no_negative, total_micros }
 
 pub type Line = sequence.Line
 
@@ -23,6 +23,8 @@ pub type Routine { pub readonly duration: Duration, pub readonly step_count: Int
   // The totals are exact.
   claim @step_count == @written_out().size
   claim @duration.micros() == total_micros(@written_out())
+  // No step has a negative duration, in any round.
+  claim has_no_negative(@written_out())
 
 // One step of the routine as it would be written out.
 pub data Step {

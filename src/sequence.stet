@@ -2,7 +2,7 @@
 part lookup, written_out, sequence_lemmas
 
 import ./errors { Reason }
-import ./ramp { Bounds, Level, Ramp, Rounds }
+import ./ramp { Bounds, Level, Ramp, Rounds, are_within }
 
 pub type RoundCount = Int where it >= 1
 
@@ -30,6 +30,11 @@ pub type Sequence {
   }
   claim every around: Rounds {
     if around.levels.size == @round_counts.size { are_measured(@items, @starts, around.levels) }
+  }
+  claim every around: Rounds {
+    if are_within(around.levels, @round_counts) {
+      has_no_negative(items_written_out(@items, around.levels))
+    }
   }
 
 pub fn Sequence.new(take round_counts: List<Int>) -> Sequence { Sequence { round_counts } }
@@ -65,6 +70,14 @@ pub fn Sequence.add_repeat(edit self, take repeat: Repeat) fails Reason {
     rounds_add_up(repeat, repeat.rounds, around.levels)
   }
 
+  prove every around: Rounds {
+    if are_within(around.levels, @round_counts) {
+      has_no_negative(repeat.rounds_written_out(repeat.rounds, around.levels))
+    }
+  } by {
+    rounds_have_no_negative(repeat, repeat.rounds, around.levels, @round_counts)
+  }
+
   @add(:repeat(repeat), extent)
 }
 
@@ -76,6 +89,10 @@ fn Sequence.add(edit self, take item: Item, extent: Extent) fails Reason {
     }
   }
 
+  proved require every around: Rounds {
+    if are_within(around.levels, @round_counts) { has_no_negative(item.written_out(around.levels)) }
+  }
+
   end = @extent().plus(extent)
   prove every around: Rounds {
     if around.levels.size == @round_counts.size {
@@ -83,6 +100,14 @@ fn Sequence.add(edit self, take item: Item, extent: Extent) fails Reason {
     }
   } by {
     one_more_is_measured(@items, @starts, item, end, around.levels)
+  }
+
+  prove every around: Rounds {
+    if are_within(around.levels, @round_counts) {
+      has_no_negative(items_written_out(@items + [item], around.levels))
+    }
+  } by {
+    items_split(@items + [item], @items.size, around.levels)
   }
 
   @items.push(item)

@@ -93,3 +93,41 @@ proof fn found_in_part(
     prove lines[earlier.size + index] == stretch[index]
   }
 }
+
+proof fn rounds_have_no_negative(repeat: Repeat, count: Int, levels: [Level], outer_counts: [Int]) {
+  require 0 <= count <= repeat.rounds and are_within(levels, outer_counts)
+  require repeat.body.round_counts == outer_counts + [repeat.rounds]
+  require repeat.between.round_counts == outer_counts + [repeat.rounds - 1]
+  claim has_no_negative(repeat.rounds_written_out(count, levels))
+
+  if count > 0 {
+    rounds_have_no_negative(repeat, count - 1, levels, outer_counts)
+    inside = Rounds {
+      levels: levels + [Level { name: repeat.name, round: count, rounds: repeat.rounds }],
+    }
+
+    sequence_has_no_negative(repeat.body, inside)
+    if count < repeat.rounds { sequence_has_no_negative(repeat.between, inside) }
+  }
+}
+
+// Applies Sequence's claim to given rounds.
+proof fn sequence_has_no_negative(sequence: Sequence, around: Rounds) {
+  require are_within(around.levels, sequence.round_counts)
+  claim has_no_negative(sequence.written_out(around.levels))
+}
+
+proof fn rests_so_far(repeat: Repeat, name: Str, count: Int, levels: [Level]) {
+  require 0 <= count <= repeat.rounds and repeat.has_as_rest_only(name)
+  claim count_named(repeat.rounds_written_out(count, levels), name) == min(count, repeat.rounds - 1)
+
+  if count > 0 {
+    rests_so_far(repeat, name, count - 1, levels)
+    inside = Rounds {
+      levels: levels + [Level { name: repeat.name, round: count, rounds: repeat.rounds }],
+    }
+
+    prove count_named(repeat.body.written_out(inside.levels), name) == 0
+    prove count_named(repeat.between.written_out(inside.levels), name) == 1
+  }
+}
