@@ -41,6 +41,8 @@ pub data Progress { step: Step, step_remaining: Duration, routine_remaining: Dur
 
 // Parses a routine. README.md describes the notation.
 pub fn parse(text: Str) -> Routine fails Error {
+  claim terminates
+
   folded = notation.parse(text)
   extent = folded.extent()
   duration = to_duration(extent.micros.first)
@@ -50,6 +52,7 @@ pub fn parse(text: Str) -> Routine fails Error {
 
 // Returns the step at a position in `0..step_count`, and none for any other.
 pub fn Routine.step(self, position: Int) -> Step? {
+  claim terminates
   claim (result is not none) == (0 <= position < @step_count)
   claim if result is some(step) { step.position == position and @has_step(step) }
 
@@ -59,6 +62,7 @@ pub fn Routine.step(self, position: Int) -> Step? {
 // Returns the step that's running once `elapsed` has passed, and the time remaining. A step has its
 // first moment but not its last, so this is none from `duration` on, and before 0.
 pub fn Routine.at(self, elapsed: Duration) -> Progress? {
+  claim terminates
   claim (result is not none) == (0s <= elapsed < @duration)
   claim if result is some(now) { @has_step(now.step) }
 

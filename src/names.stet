@@ -19,6 +19,8 @@ fn read_quoted(edit input: Scanner, quote_offset: Size) -> Text {
 }
 
 fn read_words(edit input: Scanner) -> Text {
+  claim input.remaining() <= old input.remaining()
+
   var words = List<Str>()
   while not is_at_keyword(input, "between") and eat_word(edit input) is some(word) {
     words.push(word)
@@ -66,8 +68,12 @@ fn is_at_word(edit input: Scanner) -> Bool {
 }
 
 fn eat_word(edit input: Scanner) -> Str? {
+  claim input.remaining() <= old input.remaining()
+  claim if result is not none { input.remaining() < old input.remaining() }
+
   if not is_at_word(edit input) { return none }
   start = input.offset()
+  _ = input.next()
   loop {
     _ = input.eat_chars_while(continues_word)
     if not eat_hyphen(edit input) { return input.text_since(start) }

@@ -31,6 +31,7 @@ pub fn parse(text: Str) -> Sequence {
 // `repeat_names` has the names of the repeats around them, outermost first.
 fn read_items(edit input: Scanner, edit body: Sequence, repeat_names: [Str]) -> List<WrittenStep> {
   max_depth max_nesting + 1
+  claim input.remaining() <= old input.remaining()
 
   var rests = List<WrittenStep>()
   loop {
@@ -46,6 +47,8 @@ fn read_items(edit input: Scanner, edit body: Sequence, repeat_names: [Str]) -> 
 
 // Adds one item to `body`, or returns it if it's a rest between rounds.
 fn read_item(edit input: Scanner, edit body: Sequence, repeat_names: [Str]) -> WrittenStep? {
+  claim input.remaining() <= old input.remaining()
+
   next = input.skip_to_token()
   offset = input.offset()
   if next == '(' {
@@ -108,6 +111,8 @@ fn read_ramp(
   repeat_names: [Str],
   read_amount: fn(edit Scanner) -> Int fails Error,
 ) -> Ramp {
+  claim input.remaining() <= old input.remaining()
+
   var ramp = Ramp { first: read_amount(edit input) }
   while eat_sign(edit input) is some(sign) {
     sign_offset = input.offset() - 1

@@ -54,6 +54,8 @@ pub fn read_value(edit input: Scanner) -> Int {
 
 // Reads a duration such as 30s, 1.5h or 1m 30s.
 pub fn read_duration(edit input: Scanner) -> Duration {
+  claim input.remaining() <= old input.remaining()
+
   if not is_at_number(edit input) { fail error_here(input, :expected_duration) }
 
   start = input.offset()
