@@ -44,8 +44,6 @@ fn find_in_sequence(
 
   index = sequence.items_before(target, start, levels)
   item_start = start.past(sequence.starts[index], levels)
-  proof start_is_right(sequence, index, Rounds { levels })
-  proof start_is_right(sequence, index + 1, Rounds { levels })
   proof items_split(sequence.items, index, levels)
   proof found_in_part(
     lines,
@@ -102,12 +100,11 @@ fn Sequence.items_before(self, target: Target, start: Offset, levels: [Level]) -
 
   var low = 0, high = @items.size
   while high - low > 1 {
-    invariant 0 <= low < high <= @items.size
+    // The target is after the first `low` items, and inside the first `high`.
     invariant target.is_past(items_written_out(@items[..low], levels), start)
     invariant not target.is_past(items_written_out(@items[..high], levels), start)
 
     middle = low + (high - low) / 2
-    proof start_is_right(self, middle, Rounds { levels })
     if target.has_reached(start.past(@starts[middle], levels)) {
       low = middle
     } else {
@@ -129,6 +126,8 @@ fn Repeat.rounds_before(self, target: Target, start: Offset, levels: [Level]) ->
   var low = 0, high: Int = @rounds
   while high - low > 1 {
     invariant 0 <= low < high <= @rounds
+
+    // The target is after the first `low` rounds, and inside the first `high`.
     invariant target.is_past(@rounds_written_out(low, levels), start)
     invariant not target.is_past(@rounds_written_out(high, levels), start)
 

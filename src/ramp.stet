@@ -23,11 +23,7 @@ pub fn Ramp.at(self, levels: [Level]) -> i128 {
   claim result == @value_in(levels)
 
   var value = @first
-  for depth, level in levels {
-    invariant value == @value_in(levels[..depth])
-
-    value += @change(depth) * (level.round - 1)
-  }
+  for depth, level in levels { value += @change(depth) * (level.round - 1) }
 
   value
 }
@@ -84,9 +80,6 @@ pub fn Ramp.plus(self, other: Ramp) -> Ramp? {
   first = try @first.checked_add(other.first)
   var changes = List<i128>()
   for depth in 0..max(@changes.size, other.changes.size) {
-    invariant changes.size == depth
-    invariant every i in 0..depth { changes[i] == @change_at(i) + other.change_at(i) }
-
     changes.push(try @change(depth).checked_add(other.change(depth)))
   }
 

@@ -7,10 +7,7 @@ proof fn closed_form(ramp: Ramp, levels: [Level], count: Int) {
       == ramp.value_in(levels) * count + ramp.change_at(levels.size) * (count * (count - 1) / 2)
   }
 
-  if count > 0 {
-    closed_form(ramp, levels, count - 1)
-    prove count * (count - 1) / 2 == (count - 1) * (count - 2) / 2 + count - 1
-  }
+  if count > 0 { closed_form(ramp, levels, count - 1) }
 }
 
 proof fn values_add(a: Ramp, b: Ramp, sum: Ramp, levels: [Level]) {

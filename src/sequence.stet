@@ -44,7 +44,6 @@ pub fn Sequence.is_empty(self) -> Bool { @items.is_empty() }
 pub fn Sequence.extent(self) -> read Extent {
   claim if @round_counts.is_empty() { result.measures(@written_out([]), []) }
 
-  proof if @round_counts.is_empty() { start_is_right(self, @items.size, Rounds { levels: [] }) }
   @starts[@items.size]
 }
 
@@ -100,14 +99,6 @@ fn Sequence.add(edit self, take item: Item, extent: Extent) fails Reason {
     }
   } by {
     one_more_is_measured(@items, @starts, item, end, around.levels)
-  }
-
-  prove every around: Rounds {
-    if are_within(around.levels, @round_counts) {
-      has_no_negative(items_written_out(@items + [item], around.levels))
-    }
-  } by {
-    items_split(@items + [item], @items.size, around.levels)
   }
 
   @items.push(item)

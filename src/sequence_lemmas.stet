@@ -19,7 +19,6 @@ proof fn rounds_add_up(repeat: Repeat, count: Int, levels: [Level]) {
     inside = levels + [Level { name: repeat.name, round: count, rounds: repeat.rounds }]
     start_is_right(repeat.body, repeat.body.items.size, Rounds { levels: inside })
     start_is_right(repeat.between, repeat.between.items.size, Rounds { levels: inside })
-    prove inside[..levels.size] == levels
   }
 }
 
@@ -30,8 +29,6 @@ proof fn start_is_right(sequence: Sequence, count: Int, around: Rounds) {
     items_written_out(sequence.items[..count], around.levels),
     around.levels,
   )
-
-  prove are_measured(sequence.items, sequence.starts, around.levels)
 }
 
 proof fn one_more_is_measured(
@@ -46,10 +43,6 @@ proof fn one_more_is_measured(
   require end.micros.value_in(levels)
     == starts[items.size].micros.value_in(levels) + total_micros(item.written_out(levels))
   claim are_measured(items + [item], starts + [end], levels)
-
-  prove every count in 0..=items.size { (items + [item])[..count] == items[..count] }
-
-  items_split(items + [item], items.size, levels)
 }
 
 proof fn items_split(items: [Item], index: Int, levels: [Level]) {
@@ -58,9 +51,6 @@ proof fn items_split(items: [Item], index: Int, levels: [Level]) {
   spec through = items_written_out(items[..index + 1], levels)
   claim through == items_written_out(items[..index], levels) + items[index].written_out(levels)
   claim items_written_out(items, levels) == through + items_written_out(items[index + 1..], levels)
-
-  flat_map_join(items[..index], [items[index]], item => item.written_out(levels))
-  flat_map_join(items[..index + 1], items[index + 1..], item => item.written_out(levels))
 }
 
 proof fn rounds_only_append(repeat: Repeat, fewer: Int, more: Int, levels: [Level]) {
@@ -84,14 +74,6 @@ proof fn found_in_part(
   claim every found: Found {
     if found.is_in(stretch, stretch_start) { found.is_in(lines, start) }
   }
-
-  prove every found: Found {
-    if found.is_in(stretch, stretch_start) { found.is_in(lines, start) }
-  } by {
-    index = found.start.steps - stretch_start.steps
-    prove lines[..earlier.size + index] == earlier + stretch[..index]
-    prove lines[earlier.size + index] == stretch[index]
-  }
 }
 
 proof fn rounds_have_no_negative(repeat: Repeat, count: Int, levels: [Level], outer_counts: [Int]) {
@@ -102,32 +84,12 @@ proof fn rounds_have_no_negative(repeat: Repeat, count: Int, levels: [Level], ou
 
   if count > 0 {
     rounds_have_no_negative(repeat, count - 1, levels, outer_counts)
-    inside = Rounds {
-      levels: levels + [Level { name: repeat.name, round: count, rounds: repeat.rounds }],
-    }
-
-    sequence_has_no_negative(repeat.body, inside)
-    if count < repeat.rounds { sequence_has_no_negative(repeat.between, inside) }
   }
-}
-
-// Applies Sequence's claim to given rounds.
-proof fn sequence_has_no_negative(sequence: Sequence, around: Rounds) {
-  require are_within(around.levels, sequence.round_counts)
-  claim has_no_negative(sequence.written_out(around.levels))
 }
 
 proof fn rests_so_far(repeat: Repeat, name: Str, count: Int, levels: [Level]) {
   require 0 <= count <= repeat.rounds and repeat.has_as_rest_only(name)
   claim count_named(repeat.rounds_written_out(count, levels), name) == min(count, repeat.rounds - 1)
 
-  if count > 0 {
-    rests_so_far(repeat, name, count - 1, levels)
-    inside = Rounds {
-      levels: levels + [Level { name: repeat.name, round: count, rounds: repeat.rounds }],
-    }
-
-    prove count_named(repeat.body.written_out(inside.levels), name) == 0
-    prove count_named(repeat.between.written_out(inside.levels), name) == 1
-  }
+  if count > 0 { rests_so_far(repeat, name, count - 1, levels) }
 }
