@@ -13,3 +13,13 @@
 5. No step ever has a negative duration. A routine that would reach one is refused.
 6. A routine is never written out, so a billion rounds take no more memory than two, and hardly more time.
 7. No text crashes or hangs my program. I get a routine, or I'm told what's wrong and where.
+
+## Other rules
+- A duration's units are lower case, and go from largest to smallest, so `30s 15s on` is refused. `between`, `rounds`, `per` and a count's `x` can be in any case, and a repeat's name has to match exactly.
+- Line breaks are only whitespace, and don't separate steps. The words of a name are joined by single spaces.
+- A quoted name is kept as it's written. It can't be empty or contain a double quote.
+- An empty routine, empty brackets and a trailing separator are refused.
+- A change outside any repeat is refused, and so are two changes for the same repeat, as in `1m+30s+5s`.
+- If two repeats around a step have the same name, `per` means the nearer one.
+- A rest between rounds is only checked in the rounds that it follows, so `3x(1m on, 10s-10s rest between)` is accepted.
+- When a routine's total is too long, the error usually points at the start of its text.

@@ -1,3 +1,69 @@
 # repeats
 
-Parses routines like `3x(4x(30s on / 15s off), 2m rest)`, and finds the step at any position or time without expanding the repeats.
+A Stet package for interval timers, light patterns, test cycles and practice drills. It parses routines like `3x(4x(30s on / 15s off), 2m rest)`, and finds the step at any position or time without expanding the repeats.
+
+Add it to your program with `stet add PATH local/repeats`, where PATH is this folder. It needs no permissions.
+
+```stet
+import local/repeats
+
+fn main() {
+  routine = repeats.parse("3x set(4x(30s on / 15s off), 2m rest between)")
+  Console.print("{routine.step_count} steps in {routine.duration}")  // 26 steps in 780s
+
+  if routine.at(6m + 40s) is some(now) {
+    Console.print("{now.step.name}, {now.step_remaining} left")  // on, 20s left
+    for level in now.step.levels {
+      Console.print("{level.name} {level.round} of {level.rounds}")  // set 2 of 3, round 3 of 4
+    }
+  }
+}
+```
+
+[demo/main.stet](demo/main.stet) is a longer example. Build it with `stet build demo/main.stet -o tmp/demo`, and run `tmp/demo`.
+
+## The notation
+
+| Write | For |
+|-|-|
+| `30s on`, `1m30s warm up`, `0.25s flash` | A step: a duration and a name. The units are `d`, `h`, `m`, `s`, `ms` and `us`, or words such as `min` and `seconds`. |
+| `5m "zone 2"` | A name with digits, punctuation or the word `between`. |
+| `30s on / 15s off, 1m walk` | One thing after another. `/` and `,` mean the same. |
+| `4x(30s on / 15s off)` | A repeat, with `x` or `×`. Brackets with no count only group. |
+| `3x set(1m plank)` | A repeat with a name of one word. Otherwise its name is `round`. |
+| `3x(1m plank, 20s rest between)` | A rest after every round but the last. Such steps go last in their repeat, and count as part of the round before them. `between rounds` works too. |
+| `5x(30s+5s on / 30s-5s off)` | Durations that climb or fall each round of the nearest repeat: 30s, 35s, 40s and so on. |
+| `3x set(4x(30s+5s-10s per set on))` | A change for each round of an outer repeat, here with one for the nearest too. |
+| `8x(1m scales @ 80+5)` | A step with a value, such as a tempo or a brightness. It's a whole number, may be negative, and changes as a duration does. |
+
+## The calls
+
+| Call | What it gives |
+|-|-|
+| `repeats.parse(text)` | A `Routine`. Or it fails with an `Error`, which has a `reason`, `offset`, `line` and `column`, and prints as a message. |
+| `routine.duration`, `routine.step_count` | The totals. |
+| `routine.step(position)` | The `Step` at a position from 0, with its `name`, `position`, `start`, `duration`, `value` and `levels`. It's none outside the routine. |
+| `routine.at(elapsed)` | The running `step`, with `step_remaining` and `routine_remaining`. It's none before 0, and once the routine is over. |
+
+At the moment when one step ends, the next is running. So a step of `0s` has a position, but `at` never returns it.
+
+A routine is refused if a duration would fall below zero in any round, or isn't a whole number of microseconds. It's also refused if it's longer than a Duration (about 36,000 years), if its number of steps or a value doesn't fit in an Int, if a repeat has no rounds, or if brackets go more than 64 deep.
+
+A lookup does a binary search at each level. It took about 0.1 µs for the routine at the top of this page, and under 1 µs for three levels with 10^18 steps.
+
+## What's proved
+
+These hold for every routine that `parse` returns. "Written out" is defined in [src/written_out.stet](src/written_out.stet), on the tree that the parser builds.
+
+- The totals are exactly those of the routine written out, and none of its steps has a negative duration.
+- `step` and `at` give a step exactly when the position or time is inside the routine. It's the written-out step, with the same name, start, duration, value and rounds, and both times remaining are exact.
+- Steps follow each other with no gap or overlap, and `at` gives each one for as long as it lasts.
+- A rest between rounds occurs exactly one time fewer than the rounds. That's stated for a rest whose name no other step in its repeat has.
+
+Parsing and lookups are also proved to end, whatever they're given.
+
+## What's only tested or checked at run time
+
+- That the parser builds the tree that the text describes, and refuses only what it should, is tested. There are examples, damaged texts, and random routines that are compared with a model which writes them out.
+- The proofs are about calls that return, and the absence of panics is only tested. A lookup's arithmetic is checked as it runs, so an overflow would panic and not give a wrong answer.
+- Speed and memory aren't proved. The tests search routines of up to 2^63 - 1 steps.

@@ -1,4 +1,9 @@
 // Routines that are written as repeats within repeats, such as 3x(4x(30s on / 15s off), 2m rest).
+//
+//     routine = repeats.parse("3x(4x(30s on / 15s off), 2m rest between)")
+//     if routine.at(100s) is some(now) { Console.print("{now.step.name}: {now.step_remaining}") }
+//
+// A routine is never written out, so a billion rounds take no more memory than two.
 
 pub module
 
@@ -6,8 +11,6 @@ import ./src/errors
 import ./src/notation
 import ./src/ramp
 import ./src/sequence { Found, Sequence, has_no_negative, total_micros }
-
-pub type Line = sequence.Line
 
 // Why a text was refused, and where.
 pub type Error = errors.Error
@@ -29,11 +32,14 @@ pub type Routine { pub readonly duration: Duration, pub readonly step_count: Int
 // One step of the routine as it would be written out.
 pub data Step {
   name: Text,
-  position: Int,    // The first step is at 0.
-  start: Duration,  // This is measured from the start of the routine.
+  // How many steps, and how much time, come before this step.
+  position: Int,
+  start: Duration,
   duration: Duration,
-  value: Int?,          // This is the number after the step's @, if it has one.
-  levels: List<Level>,  // There is one for each repeat around the step, outermost first.
+  // The number after the step's @, as it stands in this round.
+  value: Int?,
+  // One for each repeat around the step, outermost first.
+  levels: List<Level>,
 }
 
 // Where a routine stands at some moment.
@@ -93,7 +99,12 @@ fn to_step(take found: Found) -> Step {
 
 fn to_duration(micros: i128) -> Duration? { Duration.checked_from_micros(try Int.of(micros)) }
 
-// The routine with every repeat expanded. Only claims can use it.
+// The claims above are written in these terms, which are never compiled.
+
+// One step of a written-out routine.
+pub type Line = sequence.Line
+
+// The routine with every repeat expanded.
 pub spec fn Routine.written_out(self) -> List<Line> { @folded.written_out([]) }
 
 // Whether the written-out routine has just this step at its position, starting at its time.

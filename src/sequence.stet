@@ -28,9 +28,11 @@ pub type Sequence {
   claim every item in @items {
     if item is :repeat(repeat) { repeat.is_at_depth(@round_counts.size) }
   }
+  // `starts` is right, whichever rounds the sequence runs in.
   claim every around: Rounds {
     if around.levels.size == @round_counts.size { are_measured(@items, @starts, around.levels) }
   }
+  // No step is negative in a round that the sequence runs in.
   claim every around: Rounds {
     if are_within(around.levels, @round_counts) {
       has_no_negative(items_written_out(@items, around.levels))
