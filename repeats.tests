@@ -49,11 +49,12 @@ test "an error says what's wrong and where" {
   expect message == "line 2, column 10: expected a unit: d, h, m, s, ms or us"
 }
 
-// Every step's duration and name, in order.
+// The duration and name of each step, in order. It stops at 100, since a damaged copy of a test's
+// routine may have billions.
 fn listing(text: Str) -> Text {
   routine = parse(text)
   List
-    .filled_by(routine.step_count, position => {
+    .filled_by(min(routine.step_count, 100), position => {
       step = routine.step(position) else panic("a position in range has a step")
       "{step.duration} {step.name}"
     })
