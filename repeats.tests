@@ -183,6 +183,11 @@ expect parse("{Int.max_value()}x(0s+1h on)") fails Error { reason: :too_long, ..
 expect parse("1m+30s on") fails Error { reason: :change_outside_repeat, offset: 2, .. }
 expect parse("2x(1m+30s+5s on)") fails Error { reason: :changes_twice, offset: 9, .. }
 
+test "two changes for one repeat are refused, even if one of them is zero" {
+  step = each("1m+0s+5s on", "1m+5s+0s on", "1m+0s per set-0s per set on", "1m on @ 1+0+5")
+  expect parse("2x set(2x({step}))") fails Error { reason: :changes_twice, .. }
+}
+
 test "a repeat can have a name" {
   expect parse("3x set(4x(30s on))").step(6)?.levels
     == [Level { name: "set", round: 2, rounds: 3 }, Level { name: "round", round: 3, rounds: 4 }]

@@ -113,14 +113,15 @@ fn read_ramp(
 ) -> Ramp {
   claim input.remaining() <= old input.remaining()
 
-  var ramp = Ramp { first: read_amount(edit input) }
+  var ramp = Ramp { first: read_amount(edit input) }, changed_depths = List<Size>()
   while eat_sign(edit input) is some(sign) {
     sign_offset = input.offset() - 1
     if repeat_names.is_empty() { fail error_at(input, sign_offset, :change_outside_repeat) }
     amount = read_amount(edit input)
     depth = eat_per(edit input, repeat_names) else (repeat_names.size - 1)
+    if changed_depths.has(depth) { fail error_at(input, sign_offset, :changes_twice) }
+    changed_depths.push(depth)
     ramp.changes.grow_to(depth + 1, 0)
-    if ramp.changes[depth] != 0 { fail error_at(input, sign_offset, :changes_twice) }
     ramp.changes[depth] = sign * amount
   }
 
