@@ -1,0 +1,93 @@
+// Checks that a refusal says what's wrong and where.
+import repeats { Error, Reason }
+
+const most = Int.max_value()
+
+// Texts that are refused for each reason, with a ^ at the place that's reported.
+fn examples(reason: Reason) -> List<Text> {
+  match reason {
+    :expected_duration => ["^", " ^", "1s a, ^", "1s a / ^/ 1s b", "(^)", "2x(1s a, ^)", "^.5s a"]
+    :expected_digit => ["1.^s a", "1m 1.^ 5s a", "2x(1s+1.^s a)"]
+    :expected_unit => ["30 ^squats", "1m30^", "30^S on", "1^µs a", "1.5^x(1s a)"]
+    :units_out_of_order => ["30s ^15s on", "1s^1m on", "1h 1min ^1m on"]
+    :too_precise => ["^0.5us a", "1m ^0.0000001s a"]
+    :expected_name => ["1s^", "1s ^, 1s b", `1s ^""`, "1s ^_a", "2x(1s a, 1s ^between)"]
+    :unclosed_quote => [`1s ^"a`, `1s "a", 1s ^"b, 1s c`]
+    :expected_separator => ["1s a ^2s b", "(1s a ^2s b)", "1s a^-", `1s "a"^"b"`, "(1s a) ^(1s b)"]
+    :expected_bracket => ["4x ^30s on", "4x^", "4x warm ^up(1s a)"]
+    :unclosed_bracket => ["^(1s a", "4x set ^( 2x(1s a) ", "(1s a, ^(1s b"]
+    :unopened_bracket => ["1s a^)", "2x(1s a) ^)"]
+    :too_deep => ["{"(".repeat(65)}^1s a", "{"1x(".repeat(65)}^1s a", "{"(2x(".repeat(32)}2x(^1s a"]
+    :no_rounds => ["^0x(1s a)", "2x(1s a, ^00 × (1s b))"]
+    :words_after_between => ["2x(1s a, 1s b between ^sets)", "2x(1s a, 1s b between rounds ^c)"]
+    :misplaced_between => [
+      "1s a, ^1s b between",
+      "3x(^1s b between, 1s c between)",
+      "3x(1s a, ^1s b between, 1s c between, 1s d)",
+      "3x(1s a, (1s b, ^1s c between))",
+    ]
+    :change_outside_repeat => ["1m ^+ 30s on", "(1m^-30s on)", "1m on @ 1^+1"]
+    :unknown_repeat => ["2x(1s+1s per ^set a)", "2x set(1s+1s per ^round a)", "2x(1s+1s per ^)"]
+    :changes_twice => ["2x(1m+1s ^- 1s on)", "2x set(2x(1m+1s per set+1s^+1s per set on))"]
+    :negative_duration => ["5x(1s a, ^3s-1s b)", "4x(1s a, 1s b between, ^1s-1s c between)"]
+    :expected_value => ["1s a @^", "1s a @ ^2.5", "1s a @ ^- 5", "1s a @ ^+5", "2x(1s a @ 1+^)"]
+    :value_out_of_range => [
+      "1s a @ ^{most}0",
+      "2x(1s a @ 1+^{most}0)",
+      "2x(1s a, ^1s b @ {most}+1)",
+    ]
+    :too_many_steps => [
+      "^{most}0x(0s a)",
+      "2x({most}x(0s a), ^0s b)",
+      "0s a, ^2x({most}x(0s a))",
+      "0s a, ^{most}x(0s b, 0s c between)",
+      "{most}x a({most}x b({most}x(^0s a @ 0+{most}+{most} per a+{most} per b)))",
+    ]
+    :too_long => [
+      "1s a, ^20000000d b",
+      "2x(1s+^20000000d a)",
+      "1s a, ^{most}x(0s+1h b)",
+      "{most / 3}x(0s+30us a), ^{most / 3}x(0s+30us b)",
+    ]
+  }
+}
+
+// Counts lines and characters one at a time, up to the end of `before`.
+fn error_after(before: Str, reason: Reason) -> Error {
+  var line = 1, column = 1
+  for character in before.chars {
+    if character == '\n' { line += 1 }
+    column = if character == '\n' { 1 } else { column + 1 }
+  }
+
+  Error { reason, offset: before.size, line, column }
+}
+
+fn refusal(text: Str) -> Error? {
+  _ = repeats.parse(text) catch error { return error }
+  none
+}
+
+test "each reason is reported at its offset, line and column" {
+  // Columns count characters and not bytes, and a line break counts even inside quotes.
+  opening = each("", "\n\n  ", "0s é,\r\n\t0s 休憩 / ", "0s \"a\n🏃\", ")
+  space = each(" ", "\n", "\r\n\t")
+  for reason in Reason.all {
+    for example in examples(reason) {
+      spaced = opening + example.replace(" ", space)
+      expect (spaced, refusal(spaced.replace("^", "")))
+        == (spaced, some(error_after(spaced.cut('^').0, reason)))
+    }
+  }
+}
+
+test "a routine whose total is too long is refused at its start" {
+  expect refusal("\n 1s a, 10000000x(2d b)")
+    == Error { reason: :too_long, offset: 0, line: 1, column: 1 }
+}
+
+test "an error prints as its line, its column and a message of its own" {
+  error = Error { reason: each(Reason.all), offset: 20, line: 3, column: 7 }
+  expect "{error}" == "line 3, column 7: {error.reason.message}"
+  expect Reason.all.count(other => other.message == error.reason.message) == 1
+}
