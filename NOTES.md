@@ -19,7 +19,9 @@
 - Line breaks are only whitespace, and don't separate steps. The words of a name are joined by single spaces.
 - A quoted name is kept as it's written. It can't be empty or contain a double quote.
 - An empty routine, empty brackets and a trailing separator are refused.
-- A change outside any repeat is refused, and so are two changes for the same repeat, as in `1m+30s+5s`.
+- A change outside any repeat is refused, and so are two changes for the same repeat, as in `1m+30s+5s`, even if one is zero.
 - If two repeats around a step have the same name, `per` means the nearer one.
 - A rest between rounds is only checked in the rounds that it follows, so `3x(1m on, 10s-10s rest between)` is accepted.
+- Each duration and change as it's written has to fit in a Duration, and each value and change in an Int, even one that never takes effect.
+- An error's line and column count from 1. A line ends at a line feed, and a column counts characters, so a tab is one.
 - When a routine's total is too long, the error usually points at the start of its text.

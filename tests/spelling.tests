@@ -1,0 +1,105 @@
+// Checks the rules about spelling in README.md and NOTES.md, through the public calls.
+import repeats { Error, parse }
+
+fn first_name(text: Str) -> Text? { parse(text).step(0)?.name }
+
+const units: List<(Text, Int)> = [
+  ("d day days", 86_400_000_000),
+  ("h hr hrs hour hours", 3_600_000_000),
+  ("m min mins minute minutes", 60_000_000),
+  ("s sec secs second seconds", 1_000_000),
+  ("ms", 1000),
+  ("us", 1),
+]
+
+test "each unit has its length, and is only read in lower case" {
+  for (words, micros) in units {
+    for word in words.words() {
+      expect parse("7{word} on").duration.micros() == 7 * micros
+      expect parse("7{word.upper_ascii()} on") fails Error { reason: :expected_unit, .. }
+    }
+  }
+}
+
+test "units go from largest to smallest, with none used twice" {
+  (first_words, first) = units[each(0..units.size)]
+  (second_words, second) = units[each(0..units.size)]
+  text = "1{first_words.cut(' ').0} 1{second_words.cut_last(' ').1 else second_words} on"
+  if first > second {
+    expect parse(text).duration.micros() == first + second
+  } else {
+    expect parse(text) fails Error { reason: :units_out_of_order, .. }
+  }
+}
+
+test "keywords and a count's x can be in any case" {
+  times = each("x", "X")
+  per = each("per", "PER", "pEr")
+  between = each("between", "BETWEEN", "beTween rounds", "between ROUNDS")
+  routine = parse("3{times} set(2x(1s+1s {per} set a), 10s b {between})")
+  expect routine.step_count == 8 and routine.duration == 32s
+}
+
+test "a word that only starts with a keyword is a name" {
+  name = each("percussion", "per-set", "betweenness", "between-sets", "rounds")
+  routine = parse("2x(1s a, 1s+1s {name})")
+  expect routine.step_count == 4 and routine.step(3)?.name == name
+}
+
+test "a repeat's name has to match exactly" {
+  expect parse("2x Set(2x set(1s+1s per Set a))").step(1)?.duration == 1s
+  expect parse("2x Set(1s+1s per {each("set", "SET", "Se", "Sets", "round")} a)") fails Error {
+    reason: :unknown_repeat,
+    ..,
+  }
+}
+
+test "a line break is only whitespace, and a name's words are joined by single spaces" {
+  gap = each("\n", "\r\n", "\t", "  \n\n ")
+  routine = parse(" 2 x set ( 1 m 30 s + 1 s per set warm up @ 5 + 1 ) ".replace(" ", gap))
+  expect routine.step(1) is some(step)
+    and step.name == "warm up"
+    and step.duration == 91s
+    and step.value == 6
+
+  expect parse("30s on{gap}15s off") fails Error { reason: :expected_separator, .. }
+}
+
+test "a word can have apostrophes, underscores, hyphens and joiners inside it" {
+  word = each("child's", "child’s", "sit_up", "jack-in-the-box", "نیم\u{200c}خیز", "ශ්\u{200d}රී")
+  expect first_name("1s {word}") == word
+}
+
+test "a quoted name is kept as it's written" (name: Text) {
+  for kept in [name, " ", "  Two\n lines ", `a\n\`, "b between", "2x(1s a @ 5), /"] {
+    text = "2x(1s \"{kept}\")"
+    if kept.is_empty() {
+      expect parse(text) fails Error { reason: :expected_name, .. }
+    } else if not kept.has('"') {
+      expect first_name(text) == kept
+    }
+  }
+}
+
+test "a quoted name can't contain a double quote" {
+  expect parse(each(`1s "a""b"`, `1s "a\"b"`, `1s "a"b"`)) fails Error {
+    reason: :expected_separator,
+    ..,
+  }
+}
+
+test "an empty routine, empty brackets and a stray separator are refused" {
+  text = each("", " \n", "()", "2x( )", "1s a, ()", "1s a /", "(1s a,)", "2x(1s a /)", ", 1s a")
+  expect parse(text) fails Error { reason: :expected_duration, .. }
+}
+
+test "a rest in a repeat of one round is read, but never judged" {
+  expect parse("2x set(1x(1s a, 1s-2s per set b between))").step_count == 2
+  expect parse("1x(1s a, 13000000d b between, 13000000d c between)").duration == 1s
+  expect parse("1x(1s a, 1s+1s per lap b between)") fails Error { reason: :unknown_repeat, .. }
+}
+
+test "a number that's too large is refused, even where it never takes effect" {
+  expect parse("1x(1s+20000000d a)") fails Error { reason: :too_long, .. }
+  expect parse("1x(1s a @ 0+9223372036854775808)") fails Error { reason: :value_out_of_range, .. }
+}
