@@ -2,15 +2,9 @@
 // with the package, and reaches it only through a routine's text.
 import random { Rng }
 import repeats { Error, Level, Routine }
-
-// `changes` has one amount for each repeat around the step.
-data Amount { first: Int, changes: List<Int> }
-data Drill { name: Text, micros: Amount, value: Amount?, is_between: Bool }
-type Plan = drill(Drill) | group(List<Plan>) | repeat(Int, List<Plan>)
+import ./plan { Amount, Block, Drill, Plan, is_hidden, pick, repeat_names, spell, step_names }
 
 data Line { name: Text, micros: i128, value: i128?, levels: List<Level> }
-
-const repeat_names: List<Text> = ["block", "set", "lap", "rep"]
 
 fn amount_in(amount: Amount, levels: [Level]) -> i128 {
   var total = i128(amount.first)
@@ -35,68 +29,43 @@ fn write_out(plans: [Plan], levels: [Level], edit lines: List<Line>) {
         })
       }
       :group(inner) => write_out(inner, levels, edit lines)
-      :repeat(rounds, inner) => for round in 1..=rounds {
-        write_out(
-          inner,
-          levels + [Level { name: repeat_names[levels.size], round, rounds }],
-          edit lines,
-        )
+      :repeat(block) => for round in 1..=block.rounds {
+        level = Level { name: block.name, round, rounds: block.rounds }
+        write_out(block.plans, levels + [level], edit lines)
       }
     }
   }
 }
 
-fn spell_amount(amount: Amount, unit: Str) -> Text {
-  var text = "{amount.first}{unit}"
-  for depth, change in amount.changes {
-    if change == 0 { continue }
-    text += "{if change > 0 { "+" } else { "" }}{change}{unit}"
-    if depth < amount.changes.size - 1 { text += " per {repeat_names[depth]}" }
-  }
-
-  text
-}
-
-fn spell_drill(drill: Drill) -> Text {
-  var text = "{spell_amount(drill.micros, "us")} {drill.name}"
-  if drill.value is some(value) { text += " @ {spell_amount(value, "")}" }
-  if drill.is_between { text += " between" }
-  text
-}
-
-fn spell(plans: [Plan], depth: Int) -> Text {
-  items = plans.map(plan => match plan {
-    :drill(drill) => spell_drill(drill)
-    :group(inner) => "({spell(inner, depth)})"
-    :repeat(rounds, inner) => "{rounds}x {repeat_names[depth]}({spell(inner, depth + 1)})"
+// `names` has the names of the repeats around the step, outermost first.
+fn draw_amount(edit rng: Rng, names: [Text], scale: Int) -> Amount {
+  first = if rng.below(8) == 0 { 0 } else { rng.below(20) }
+  changes = List.filled_by(names.size, depth => {
+    if is_hidden(names, depth) or rng.below(2) == 0 { 0 } else { (rng.below(7) - 2) * scale }
   })
 
-  items.join(if depth % 2 == 0 { ", " } else { " / " })
-}
-
-fn draw_amount(edit rng: Rng, depth: Size, scale: Int) -> Amount {
-  first = if rng.below(8) == 0 { 0 } else { rng.below(20) }
-  changes =
-    List.filled_by(depth, _ => if rng.below(2) == 0 { 0 } else { (rng.below(7) - 2) * scale })
   Amount { first: first * scale, changes }
 }
 
-fn draw_drill(edit rng: Rng, depth: Size, scale: Int, is_between: Bool) -> Plan {
-  name = ["on", "off", "rest", "sit up"][rng.below(4)]
-  micros = draw_amount(edit rng, depth, scale)
-  value = if rng.below(3) == 0 { some(draw_amount(edit rng, depth, -1)) } else { none }
+fn draw_drill(edit rng: Rng, names: [Text], scale: Int, is_between: Bool) -> Plan {
+  name = pick(edit rng, step_names)
+  micros = draw_amount(edit rng, names, scale)
+  value = if rng.below(3) == 0 { some(draw_amount(edit rng, names, -1)) } else { none }
   :drill(Drill { name, micros, value, is_between })
 }
 
-fn draw_plans(edit rng: Rng, depth: Size, scale: Int) -> List<Plan> {
+fn draw_plans(edit rng: Rng, names: [Text], scale: Int) -> List<Plan> {
   var plans = List<Plan>()
   for _ in 0..=rng.below(3) {
-    if depth < repeat_names.size and rng.below(2) == 0 {
-      var inner = draw_plans(edit rng, depth + 1, scale)
-      for _ in 0..rng.below(3) { inner.push(draw_drill(edit rng, depth + 1, scale, true)) }
-      plans.push(:repeat(1 + rng.below(4), inner))
+    if names.size < 4 and rng.below(2) == 0 {
+      name = pick(edit rng, repeat_names)
+      inside = names + [name]
+      var inner = draw_plans(edit rng, inside, scale)
+      for _ in 0..rng.below(3) { inner.push(draw_drill(edit rng, inside, scale, true)) }
+      rounds = 1 + rng.below(if rng.below(10) == 0 { 30 } else { 4 })
+      plans.push(:repeat(Block { name, rounds, plans: inner }))
     } else {
-      plans.push(draw_drill(edit rng, depth, scale, false))
+      plans.push(draw_drill(edit rng, names, scale, false))
     }
 
     if rng.below(8) == 0 { plans = [:group(plans)] }
@@ -132,8 +101,8 @@ type Outcome = accepted | negative | too_long
 
 // Checks a random routine whose durations are multiples of `scale` microseconds.
 fn check_routine(edit rng: Rng, scale: Int) -> Outcome {
-  plans = draw_plans(edit rng, 0, scale)
-  text = spell(plans, 0)
+  plans = draw_plans(edit rng, [], scale)
+  text = spell(plans, edit rng)
   var lines = List<Line>()
   write_out(plans, [], edit lines)
 
@@ -156,7 +125,9 @@ fn check_routine(edit rng: Rng, scale: Int) -> Outcome {
 
 test "a routine agrees with its written-out form" (seed: u32) {
   var rng = random.new(seed)
-  for scale in [1, 1 << 52] { _ = check_routine(edit rng, scale) }
+
+  // Round numbers of seconds and minutes can be spelled as fractions of the larger units.
+  for scale in [1, 750_000, 1_000_003, 540_000_000, 1 << 52] { _ = check_routine(edit rng, scale) }
 }
 
 test "the random routines reach every outcome often" {

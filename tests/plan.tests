@@ -1,0 +1,156 @@
+// A routine as its writer means it, and the many ways to spell one. This shares no code with the
+// package.
+import random { Rng }
+
+// `changes` has one amount for each repeat around the step.
+pub data Amount { first: Int, changes: List<Int> }
+pub data Drill { name: Text, micros: Amount, value: Amount?, is_between: Bool }
+pub data Block { name: Text, rounds: Int, plans: List<Plan> }
+pub type Plan = drill(Drill) | group(List<Plan>) | repeat(Block)
+
+// Few enough that nested repeats often share one. A repeat called "round" may be left unnamed.
+pub const repeat_names: List<Text> = ["round", "round", "set", "Set", "per", "x", "mi-série"]
+
+const plain_names: List<Text> = ["on", "rest", "sit up", "x", "s", "push-ups", "休憩", "perch"]
+const quoted_names: List<Text> = ["zone 2", "per set", "in between", " a\n b ", "2x(1s a @ 5), /"]
+pub const step_names: List<Text> = plain_names + quoted_names
+
+const units: List<(Int, Text)> = [
+  (86_400_000_000, "d day days"),
+  (3_600_000_000, "h hr hrs hour hours"),
+  (60_000_000, "m min mins minute minutes"),
+  (1_000_000, "s sec secs second seconds"),
+  (1000, "ms"),
+  (1, "us"),
+]
+
+pub fn pick<T: Copy>(edit rng: Rng, items: [T]) -> T { items[rng.below(items.size)] }
+
+// Whether `per` can't name the repeat at `depth`, because a nearer one has the same name.
+pub fn is_hidden(names: [Text], depth: Int) -> Bool { names[depth + 1..].has(names[depth]) }
+
+// Returns one of the texts that mean these plans.
+pub fn spell(plans: [Plan], edit rng: Rng) -> Text {
+  var writer = Writer { rng: random.new(rng.next()) }
+  writer.write_plans(plans, [])
+  writer.write("")
+  writer.text
+}
+
+type Writer { rng: Rng, text: Text = "" }
+
+// Writes a token, with or without whitespace before it.
+fn Writer.write(edit self, token: Str) {
+  if @rng.chance(0.5) { @write_apart(token) } else { @text += token }
+}
+
+fn Writer.write_apart(edit self, token: Str) {
+  @text += "{@one_of([" ", " ", "  ", "\n", "\t", "\r\n "])}{token}"
+}
+
+fn Writer.one_of(edit self, choices: [Text]) -> Text { pick(edit @rng, choices) }
+
+fn Writer.zeros(edit self) -> Text { "0".repeat(pick(edit @rng, [0, 0, 0, 1, 25])) }
+
+// `names` has the names of the repeats around the plans, outermost first.
+fn Writer.write_plans(edit self, plans: [Plan], names: [Text]) {
+  for index, plan in plans {
+    if index > 0 { @write(@one_of([",", "/"])) }
+    match plan {
+      :drill(drill) => @write_drill(drill, names)
+      :group(inner) => @write_in_brackets(inner, names)
+      :repeat(block) => {
+        @write("{@zeros()}{block.rounds}")
+        @write(@one_of(["x", "X", "×"]))
+        if block.name != "round" or @rng.chance(0.2) { @write(block.name) }
+        @write_in_brackets(block.plans, names + [block.name])
+      }
+    }
+  }
+}
+
+fn Writer.write_in_brackets(edit self, plans: [Plan], names: [Text]) {
+  @write("(")
+  @write_plans(plans, names)
+  @write(")")
+}
+
+type Quantity = duration | value
+
+fn Writer.write_drill(edit self, drill: Drill, names: [Text]) {
+  @write_amount(drill.micros, :duration, names)
+  if quoted_names.has(drill.name) or @rng.chance(0.2) {
+    @write("\"{drill.name}\"")
+  } else {
+    for word in drill.name.words() { @write_apart(word) }
+  }
+
+  if drill.value is some(value) {
+    @write("@")
+    @write_amount(value, :value, names)
+  }
+
+  if drill.is_between {
+    @write_apart(@one_of(["between", "Between", "BETWEEN"]))
+    if @rng.chance(0.5) { @write_apart(@one_of(["rounds", "Rounds"])) }
+  }
+}
+
+// The changes go in any order, and one of zero is sometimes written too.
+fn Writer.write_amount(edit self, amount: Amount, quantity: Quantity, names: [Text]) {
+  @write_number(amount.first, quantity)
+  var depths = List.filled_by(names.size, depth => depth)
+  @rng.shuffle(edit depths)
+  for depth in depths {
+    change = amount.changes[depth]
+    if change == 0 and (is_hidden(names, depth) or @rng.chance(0.9)) { continue }
+
+    // A value's change may itself be negative, as in 80+-5 or 80--5.
+    is_minus = match quantity {
+      :duration => change < 0
+      :value => change != Int.min_value() and @rng.chance(0.5)
+    }
+
+    @write(if is_minus { "-" } else { "+" })
+    @write_number(if is_minus { -change } else { change }, quantity)
+    if depth < names.size - 1 or @rng.chance(0.3) {
+      @write_apart(@one_of(["per", "Per", "PER"]))
+      @write_apart(names[depth])
+    }
+  }
+}
+
+fn Writer.write_number(edit self, number: Int, quantity: Quantity) {
+  match quantity {
+    :duration => @write_duration(number)
+    :value => @write("{if number < 0 { "-" } else { "" }}{@zeros()}{"{number}".trim_prefix("-")}")
+  }
+}
+
+// Shares the time out among some of the units, any of which may have a fraction.
+fn Writer.write_duration(edit self, micros: Int) {
+  var left = micros
+  for (unit, words) in units {
+    if unit > 1 and @rng.chance(0.5) { continue }
+    term = pick(edit @rng, [left, left - left % unit, left - left % 1000, left / 2])
+    part = if unit == 1 { left } else { term }
+    fraction = decimal_fraction(part % unit, unit) else continue
+    decimals = fraction + @zeros()
+    @write("{@zeros()}{part / unit}{if decimals.is_empty() { "" } else { "." }}{decimals}")
+    @write(pick(edit @rng, words.words().list()))
+    left -= part
+    if left == 0 { return }
+  }
+}
+
+// The digits of `part / unit` after the point, by long division. It's none if they never end.
+fn decimal_fraction(part: Int, unit: Int) -> Text? {
+  var digits = "", remainder = part
+  while remainder != 0 {
+    if digits.size == 20 { return none }
+    digits += "{remainder * 10 / unit}"
+    remainder = remainder * 10 % unit
+  }
+
+  digits
+}
