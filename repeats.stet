@@ -59,9 +59,11 @@ pub fn parse(text: Str) -> Routine fails Error {
 // Returns the step at a position in `0..step_count`, and none for any other.
 pub fn Routine.step(self, position: Int) -> Step? {
   claim terminates
+  claim never panics except ["deep recursion"]
   claim (result is not none) == (0 <= position < @step_count)
   claim if result is some(step) { step.position == position and @has_step(step) }
 
+  proof sequence.found_is_inside(@written_out())
   to_step(try @folded.find(:position(position)))
 }
 
@@ -69,6 +71,7 @@ pub fn Routine.step(self, position: Int) -> Step? {
 // first moment but not its last, so this is none from `duration` on, and before 0.
 pub fn Routine.at(self, elapsed: Duration) -> Progress? {
   claim terminates
+  claim never panics except ["deep recursion"]
   claim (result is not none) == (0s <= elapsed < @duration)
   claim if result is some(now) { @has_step(now.step) }
 
@@ -81,12 +84,17 @@ pub fn Routine.at(self, elapsed: Duration) -> Progress? {
       and elapsed.micros() + now.routine_remaining.micros() == @duration.micros()
   }
 
+  proof sequence.found_is_inside(@written_out())
   step = to_step(try @folded.find(:micros(elapsed.micros())))
   step_remaining = step.duration - (elapsed - step.start)
   Progress { step, step_remaining, routine_remaining: @duration - elapsed }
 }
 
 fn to_step(take found: Found) -> Step {
+  proved require 0 <= found.start.micros <= 1 << 60 and 0 <= found.micros <= 1 << 60
+  proved require if found.value is some(value) { ramp.is_int(value) }
+  claim never panics
+
   Step {
     name: found.name,
     position: found.start.steps,

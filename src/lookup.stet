@@ -19,11 +19,16 @@ fn Target.has_reached(self, offset: Offset) -> Bool {
 // Returns the step whose start the target has reached, and whose end it hasn't.
 pub fn Sequence.find(self, target: Target) -> Found? {
   require @round_counts.is_empty()
+  proved require is_int(@written_out([]).size) and is_int(total_micros(@written_out([])))
+  claim never panics except ["deep recursion"]
+  claim if result is some(found) and found.value is some(value) { is_int(value) }
   claim (result is not none) == target.is_in(@written_out([]), Offset {})
   claim if result is some(found) {
     found.answers(target) and found.is_in(@written_out([]), Offset {})
   }
 
+  proof whole_routine_is_short(self)
+  proof start_fits(self, @items.size, [])
   if not target.has_reached(Offset {}) or target.has_reached(Offset {}.past(@extent(), [])) {
     return none
   }
@@ -39,10 +44,14 @@ fn find_in_sequence(
   take levels: List<Level>,
 ) -> Found {
   spec lines = sequence.written_out(old levels)
-  proved require levels.size == sequence.round_counts.size and target.is_in(lines, start)
+  proved require sequence.can_search(levels, start) and target.is_in(lines, start)
+  claim never panics except ["deep recursion"]
   claim result.answers(target) and result.is_in(lines, start)
+  claim if result.value is some(value) { is_int(value) }
 
   index = sequence.items_before(target, start, levels)
+  proof start_fits(sequence, index, levels)
+  proof item_fits(sequence, index, levels)
   item_start = start.past(sequence.starts[index], levels)
   proof items_split(sequence.items, index, levels)
   proof found_in_part(
@@ -71,14 +80,19 @@ fn find_in_repeat(
   take levels: List<Level>,
 ) -> Found {
   spec lines = repeat.rounds_written_out(repeat.rounds, old levels)
-  proved require repeat.is_at_depth(levels.size) and target.is_in(lines, start)
+  proved require repeat.can_search(levels, start) and target.is_in(lines, start)
+  claim never panics except ["deep recursion"]
   claim result.answers(target) and result.is_in(lines, start)
+  claim if result.value is some(value) { is_int(value) }
 
   done = repeat.rounds_before(target, start, levels)
+  proof round_is_shorter(repeat, done + 1, levels, repeat.body.round_counts[..levels.size])
   round_start = start.past_rounds(repeat, done, levels)
   spec earlier = repeat.rounds_written_out(done, levels)
   proof rounds_only_append(repeat, done + 1, repeat.rounds, levels)
   levels.push(Level { name: repeat.name, round: done + 1, rounds: repeat.rounds })
+  prove are_within(levels, repeat.body.round_counts)
+  proof start_fits(repeat.body, repeat.body.items.size, levels)
   body_end = round_start.past(repeat.body.extent(), levels)
   spec body = repeat.body.written_out(levels)
   proof start_is_right(repeat.body, repeat.body.items.size, Rounds { levels })
@@ -93,7 +107,8 @@ fn find_in_repeat(
 
 // Counts the items that have ended by the target.
 fn Sequence.items_before(self, target: Target, start: Offset, levels: [Level]) -> Int {
-  proved require levels.size == @round_counts.size and target.is_in(@written_out(levels), start)
+  proved require @can_search(levels, start) and target.is_in(@written_out(levels), start)
+  claim never panics
   claim 0 <= result < @items.size
   claim target.is_past(items_written_out(@items[..result], levels), start)
   claim not target.is_past(items_written_out(@items[..result + 1], levels), start)
@@ -105,6 +120,7 @@ fn Sequence.items_before(self, target: Target, start: Offset, levels: [Level]) -
     invariant not target.is_past(items_written_out(@items[..high], levels), start)
 
     middle = low + (high - low) / 2
+    proof start_fits(self, middle, levels)
     if target.has_reached(start.past(@starts[middle], levels)) {
       low = middle
     } else {
@@ -117,8 +133,9 @@ fn Sequence.items_before(self, target: Target, start: Offset, levels: [Level]) -
 
 // Counts the rounds that have ended by the target.
 fn Repeat.rounds_before(self, target: Target, start: Offset, levels: [Level]) -> Int {
-  proved require @is_at_depth(levels.size)
+  proved require @can_search(levels, start)
     and target.is_in(@rounds_written_out(@rounds, levels), start)
+  claim never panics
   claim 0 <= result < @rounds
   claim target.is_past(@rounds_written_out(result, levels), start)
   claim not target.is_past(@rounds_written_out(result + 1, levels), start)
@@ -143,17 +160,26 @@ fn Repeat.rounds_before(self, target: Target, start: Offset, levels: [Level]) ->
 }
 
 fn Offset.past(self, extent: Extent, levels: [Level]) -> Offset {
+  proved require is_int(@steps + extent.steps) and is_int(@micros)
+  proved require extent.micros.fits_on_the_way_to(levels)
+  claim never panics
+
   Offset { steps: @steps + extent.steps, micros: @micros + extent.micros.at(levels) }
 }
 
 // Moves past a repeat's first `count` rounds, and the rest after each of them.
 fn Offset.past_rounds(self, repeat: Repeat, count: Int, levels: [Level]) -> Offset {
-  proved require repeat.is_at_depth(levels.size)
-  claim if 0 <= count < repeat.rounds {
-    result.is_after(self, repeat.rounds_written_out(count, levels))
-  }
+  proved require repeat.can_search(levels, self) and 0 <= count < repeat.rounds
+  claim never panics
+  claim result.is_after(self, repeat.rounds_written_out(count, levels))
 
-  proof if 0 <= count < repeat.rounds { rounds_add_up(repeat, count, levels) }
+  // The rest of a repeat with one round never runs, so nothing bounds its length.
+  if count == 0 { return self }
+
+  proof rounds_add_up(repeat, count, levels)
+  proof rounds_only_append(repeat, count, repeat.rounds, levels)
+  proof sum_fits(repeat.body, count, levels)
+  proof sum_fits(repeat.between, count, levels)
   body = repeat.body.extent()
   between = repeat.between.extent()
   Offset {

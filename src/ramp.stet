@@ -20,19 +20,31 @@ pub fn Bounds.fit_in_int(self) -> Bool {
 fn Ramp.change(self, depth: Int) -> i128 { @changes.get(depth) else 0 }
 
 pub fn Ramp.at(self, levels: [Level]) -> i128 {
+  proved require @fits_on_the_way_to(levels)
+  claim never panics
   claim result == @value_in(levels)
 
   var value = @first
-  for depth, level in levels { value += @change(depth) * (level.round - 1) }
+  for depth, level in levels {
+    invariant value == @value_in(levels[..depth])
+
+    prove is_int(@value_in(levels[..depth])) and is_int(@value_in(levels[..depth + 1]))
+    value += @change(depth) * (level.round - 1)
+  }
 
   value
 }
 
 // The sum over the first `count` rounds of the repeat that's just inside `levels`.
 pub fn Ramp.sum_at(self, levels: [Level], count: Int) -> i128 {
-  claim if count >= 0 { result == @total_in(levels, count) }
+  proved require count >= 1 and @fits_on_the_way_to(levels)
+  proved require is_int(@value_in(levels) + @change_at(levels.size) * (count - 1))
+  claim never panics
+  claim result == @total_in(levels, count)
+  claim -(1 << 63) * count <= result <= (1 << 63) * count
 
   proof closed_form(self, levels, count)
+  proof total_is_bounded(self, levels, count)
   @at(levels) * count + @change(levels.size) * sum_below(count)
 }
 
@@ -134,7 +146,7 @@ pub spec fn Ramp.value_in(self, levels: [Level]) -> Int {
   @value_in(levels[..levels.size - 1]) + @change_at(levels.size - 1) * (level.round - 1)
 }
 
-spec fn Ramp.change_at(self, depth: Int) -> Int {
+pub spec fn Ramp.change_at(self, depth: Int) -> Int {
   if 0 <= depth < @changes.size { @changes[depth] } else { 0 }
 }
 
@@ -151,4 +163,18 @@ pub spec data Rounds { levels: List<Level> }
 pub spec fn are_within(levels: [Level], round_counts: [Int]) -> Bool {
   levels.size == round_counts.size
     and every i in 0..levels.size { 1 <= levels[i].round <= round_counts[i] }
+}
+
+pub spec fn is_int(number: Int) -> Bool { Int.min_value() <= number <= Int.max_value() }
+
+// Whether its value fits in an Int in every round of repeats that have these numbers of rounds.
+pub spec fn Ramp.always_fits(self, round_counts: [Int]) -> Bool {
+  every around: Rounds {
+    if are_within(around.levels, round_counts) { is_int(@value_in(around.levels)) }
+  }
+}
+
+// Whether each subtotal that `at` works out fits in an Int.
+pub spec fn Ramp.fits_on_the_way_to(self, levels: [Level]) -> Bool {
+  every depth in 0..=levels.size { is_int(@value_in(levels[..depth])) }
 }

@@ -45,3 +45,55 @@ proof fn values_are_bounded(ramp: Ramp, levels: [Level], counts: [Int]) {
     values_are_bounded(ramp, levels[..levels.size - 1], counts[..counts.size - 1])
   }
 }
+
+// A subtotal is the ramp's value when the repeats that it hasn't reached are in their first rounds.
+pub proof fn subtotals_fit(ramp: Ramp, levels: [Level], counts: [Int]) {
+  require ramp.always_fits(counts) and are_within(levels, counts)
+  claim ramp.fits_on_the_way_to(levels)
+
+  prove is_int(ramp.value_in(Rounds { levels }.levels))
+
+  if levels.size > 0 {
+    outer = levels.size - 1
+    outer_rounds_fit(ramp, counts[..outer], counts[outer])
+    prove counts[..outer] + [counts[outer]] == counts
+    subtotals_fit(ramp, levels[..outer], counts[..outer])
+  }
+}
+
+// Leaving out the innermost repeat gives the values in its first round.
+pub proof fn outer_rounds_fit(ramp: Ramp, outer_counts: [Int], count: Int) {
+  claim if count >= 1 and ramp.always_fits(outer_counts + [count]) {
+    ramp.always_fits(outer_counts)
+  }
+
+  prove every around: Rounds {
+    if count >= 1
+        and ramp.always_fits(outer_counts + [count])
+        and are_within(around.levels, outer_counts) {
+      is_int(ramp.value_in(around.levels))
+    }
+  } by {
+    round_fits(ramp, around.levels, outer_counts, 1, count)
+  }
+}
+
+// Applies `always_fits` to one round of the repeat that's just inside `levels`.
+pub proof fn round_fits(ramp: Ramp, levels: [Level], outer_counts: [Int], round: Int, count: Int) {
+  require ramp.always_fits(outer_counts + [count]) and are_within(levels, outer_counts)
+  require 1 <= round <= count and is_int(round)
+  claim is_int(ramp.value_in(levels) + ramp.change_at(levels.size) * (round - 1))
+
+  inside = Rounds { levels: levels + [Level { name: "", round, rounds: round }] }
+  prove are_within(inside.levels, outer_counts + [count])
+  prove is_int(ramp.value_in(inside.levels))
+}
+
+// If the first and last of some rounds fit in an Int, so do those between them.
+proof fn total_is_bounded(ramp: Ramp, levels: [Level], count: Int) {
+  require count >= 1 and is_int(ramp.value_in(levels))
+  require is_int(ramp.value_in(levels) + ramp.change_at(levels.size) * (count - 1))
+  claim -(1 << 63) * count <= ramp.total_in(levels, count) <= (1 << 63) * count
+
+  if count > 1 { total_is_bounded(ramp, levels, count - 1) }
+}

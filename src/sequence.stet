@@ -1,8 +1,8 @@
 // The folded form of a routine: a tree of repeats, which knows where each of its items starts.
-part lookup, written_out, sequence_lemmas
+part lookup, written_out, sequence_lemmas, overflow_lemmas
 
 import ./errors { Reason }
-import ./ramp { Bounds, Level, Ramp, Rounds, are_within }
+import ./ramp { Bounds, Level, Ramp, Rounds, are_within, is_int }
 
 pub type RoundCount = Int where it >= 1
 
@@ -25,9 +25,7 @@ pub type Sequence {
   starts: List<Extent> = [Extent {}],
 }
   claim @starts.size == @items.size + 1
-  claim every item in @items {
-    if item is :repeat(repeat) { repeat.is_at_depth(@round_counts.size) }
-  }
+  claim every item in @items { item.belongs_in(@round_counts) }
   // `starts` is right, whichever rounds the sequence runs in.
   claim every around: Rounds {
     if around.levels.size == @round_counts.size { are_measured(@items, @starts, around.levels) }
@@ -83,7 +81,7 @@ pub fn Sequence.add_repeat(edit self, take repeat: Repeat) fails Reason {
 }
 
 fn Sequence.add(edit self, take item: Item, extent: Extent) fails Reason {
-  proved require if item is :repeat(repeat) { repeat.is_at_depth(@round_counts.size) }
+  proved require item.belongs_in(@round_counts)
   proved require every around: Rounds {
     if around.levels.size == @round_counts.size {
       extent.measures(item.written_out(around.levels), around.levels)

@@ -72,3 +72,20 @@ spec fn are_measured(items: [Item], starts: [Extent], levels: [Level]) -> Bool {
 spec fn Repeat.is_at_depth(self, depth: Int) -> Bool {
   @body.round_counts.size == depth + 1 and @between.round_counts.size == depth + 1
 }
+
+// Whether an item was built to go inside repeats that have these numbers of rounds.
+spec fn Item.belongs_in(self, round_counts: [Int]) -> Bool {
+  match self {
+    :step(action) => if action.value is some(value) {
+      value.always_fits(round_counts)
+    } else {
+      true
+    }
+    :repeat(repeat) => repeat.is_inside(round_counts)
+  }
+}
+
+spec fn Repeat.is_inside(self, round_counts: [Int]) -> Bool {
+  @body.round_counts == round_counts + [@rounds]
+    and @between.round_counts == round_counts + [@rounds - 1]
+}
