@@ -1,5 +1,7 @@
 // Reads the numbers in a routine. `time.parse_duration` won't do here, because it rounds, and a
 // repeat would multiply the error.
+part quantities_lemmas
+
 import scan { Scanner }
 import unicode
 import ./errors { error_at, error_here }
@@ -78,6 +80,8 @@ pub fn read_duration(edit input: Scanner) -> Duration {
 }
 
 fn read_digits(edit input: Scanner) -> Str {
+  claim if succeeds { result.size > 0 and are_digits(result) }
+
   found = input.eat_while(digits)
   if found.is_empty() { fail error_here(input, :expected_digit) }
   found
@@ -93,9 +97,25 @@ fn read_unit(edit input: Scanner) -> Duration {
 // Returns the part of a unit that the digits after a decimal point stand for, or none if that isn't
 // a whole number of microseconds. Working from the last digit keeps the numbers small.
 fn fraction_of(unit: Duration, fraction: Str) -> Duration? {
+  proved require 0s < unit <= 24h and are_digits(fraction)
+  claim never panics
+  claim (result is not none) == is_whole(unit.micros(), fraction)
+  claim if result is some(part) {
+    0s <= part < unit
+      and part.micros() * 10.power(fraction.size) == unit.micros() * numerator(fraction)
+  }
+
   var part = 0s
-  for digit in reverse fraction.bytes {
+  for at, digit in reverse fraction.bytes {
+    invariant 0s <= part < unit
+    invariant part.micros() * 10.power(fraction.size - at)
+      == unit.micros() * numerator(fraction.bytes[at..])
+
     tenfold = part + unit * Int(digit - '0')
+    proof last_digits_are_whole(unit.micros(), fraction, at)
+    prove tenfold.micros() * 10.power(fraction.size - at - 1)
+      == unit.micros() * numerator(fraction.bytes[at..])
+    proof tenth_is_whole(tenfold.micros(), 10.power(fraction.size - at - 1))
     if tenfold % 10us != 0s { return none }
     part = tenfold / 10
   }
@@ -106,6 +126,28 @@ fn fraction_of(unit: Duration, fraction: Str) -> Duration? {
 // Returns total + whole * unit + part, or none if that's too long. A Duration's own operators would
 // clamp it.
 fn plus_term(total: Duration, whole: Str, unit: Duration, part: Duration) -> Duration? {
+  proved require total >= 0s and unit > 0s and part >= 0s and are_digits(whole) and whole.size > 0
+  spec exact = total.micros() + value_of_digits(whole, 10) * unit.micros() + part.micros()
+  claim (result is not none) == (exact <= 1 << 60)
+  claim if result is some(sum) { sum.micros() == exact }
+
   whole_micros = try (try whole.to_int()).checked_mul(unit.micros())
   Duration.checked_from_micros(try whole_micros.checked_add(total.micros() + part.micros()))
+}
+
+// The claims above are written in these terms.
+
+spec fn are_digits(text: [u8]) -> Bool {
+  every byte in text { '0' <= byte <= '9' }
+}
+
+// The digits after a decimal point stand for this, divided by 10 for each of them.
+spec fn numerator(fraction: [u8]) -> Int {
+  digit = fraction.first() else return 0
+  (digit - '0') * 10.power(fraction.size - 1) + numerator(fraction[1..])
+}
+
+// Whether this fraction of a unit is a whole number of microseconds.
+spec fn is_whole(unit: Int, fraction: [u8]) -> Bool {
+  unit * numerator(fraction) % 10.power(fraction.size) == 0
 }
