@@ -7,6 +7,11 @@
 
 pub module
 
+// No text or lookup may crash the program that imports this, even by running out of stack. A
+// `claim never panics` can't speak for the stack, so those below leave "deep recursion" to this
+// line.
+must not panic
+
 import ./src/errors
 import ./src/notation
 import ./src/ramp

@@ -43,6 +43,8 @@ fn find_in_sequence(
   start: Offset,
   take levels: List<Level>,
 ) -> Found {
+  require levels.size <= max_nesting
+  decreases 2 * (max_nesting - levels.size) + 1
   spec lines = sequence.written_out(old levels)
   proved require sequence.can_search(levels, start) and target.is_in(lines, start)
   claim never panics except ["deep recursion"]
@@ -79,6 +81,8 @@ fn find_in_repeat(
   start: Offset,
   take levels: List<Level>,
 ) -> Found {
+  require levels.size < max_nesting
+  decreases 2 * (max_nesting - levels.size)
   spec lines = repeat.rounds_written_out(repeat.rounds, old levels)
   proved require repeat.can_search(levels, start) and target.is_in(lines, start)
   claim never panics except ["deep recursion"]

@@ -4,11 +4,7 @@ import ./errors { Error, error_at, error_here }
 import ./names { eat_between, eat_per, read_name, read_repeat_name }
 import ./quantities { eat_round_count, eat_sign, read_duration, read_value }
 import ./ramp { Ramp }
-import ./sequence { Action, Repeat, RoundCount, Sequence }
-
-// Parsing and lookups recurse, so this keeps them inside the stack. It only refuses needless
-// brackets, since 63 levels of 2x(…) already have too many steps.
-const max_nesting = 64
+import ./sequence { Action, Repeat, RoundCount, Sequence, max_nesting }
 
 // A step, and the byte offset at which it's written.
 data WrittenStep { action: Action, offset: Size }

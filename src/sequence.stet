@@ -4,6 +4,10 @@ part lookup, written_out, sequence_lemmas, overflow_lemmas
 import ./errors { Reason }
 import ./ramp { Bounds, Level, Ramp, Rounds, are_within, is_int }
 
+// Parsing and lookups recurse, so this keeps them inside the stack. It only refuses needless
+// brackets, since 63 levels of 2x(…) already have too many steps.
+pub const max_nesting = 64
+
 pub type RoundCount = Int where it >= 1
 
 // A step as it's written.
@@ -57,6 +61,9 @@ pub fn Sequence.add_step(edit self, take action: Action) fails Reason {
 pub fn Sequence.add_repeat(edit self, take repeat: Repeat) fails Reason {
   require repeat.body.round_counts == @round_counts + [repeat.rounds]
   require repeat.between.round_counts == @round_counts + [repeat.rounds - 1]
+
+  // The parser has refused this already, but a lookup's use of the stack is proved from it.
+  if @round_counts.size >= max_nesting { fail :too_deep }
 
   bodies = repeat.body.extent().repeated(@round_counts.size, repeat.rounds)
   rests = repeat.between.extent().repeated(@round_counts.size, repeat.rounds - 1)

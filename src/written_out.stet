@@ -81,7 +81,7 @@ spec fn Item.belongs_in(self, round_counts: [Int]) -> Bool {
     } else {
       true
     }
-    :repeat(repeat) => repeat.is_inside(round_counts)
+    :repeat(repeat) => repeat.is_inside(round_counts) and round_counts.size < max_nesting
   }
 }
 
