@@ -120,6 +120,26 @@ pub type Line = sequence.Line
 // The routine with every repeat expanded.
 pub spec fn Routine.written_out(self) -> List<Line> { @folded.written_out([]) }
 
+// Where a step is written, and a rest between rounds that's written there.
+pub type Origin = sequence.Origin
+pub type Rest = sequence.Rest
+
+// Where each step of the written-out routine comes from.
+pub spec fn Routine.origins(self) -> List<Origin> {
+  claim result.size == @step_count by { sequence.tracing_keeps_lines(@folded, []) }
+
+  @folded.traced([]).map(step => step.origin)
+}
+
+// The rest between rounds that's written at `origin`, or none if there isn't one.
+pub spec fn Routine.rest(self, origin: Origin) -> Rest? {
+  claim if result is some(rest) { rest.is_between_rounds(origin, @origins(), @written_out()) } by {
+    sequence.rest_is_between_rounds(@folded, origin)
+  }
+
+  @folded.rest(origin, [])
+}
+
 // Whether the written-out routine has just this step at its position, starting at its time.
 pub spec fn Routine.has_step(self, step: Step) -> Bool {
   line = @written_out().get(step.position) else return false

@@ -138,6 +138,18 @@ test "a rest between rounds belongs to the round before it" {
     and now.step.levels == [Level { name: "round", round: 2, rounds: 3 }]
 }
 
+test "a rest occurs one time fewer than its own rounds, whatever else has its name" {
+  sets = each(1..=4)
+  rounds = each(1..=4)
+  routine =
+    parse("{sets}x({rounds}x(30s rest, 15s rest between, 5s rest between), 2m rest between)")
+  durations = List.filled_by(routine.step_count, position => routine.step(position)?.duration)
+  expect durations.count(duration => duration == 2m) == sets - 1
+  expect durations.count(duration => duration == 15s) == sets * (rounds - 1)
+  expect durations.count(duration => duration == 5s) == sets * (rounds - 1)
+  expect durations.count(duration => duration == 30s) == sets * rounds
+}
+
 test "a rest between rounds has to end a repeat that has other steps" {
   text = each(
     "1s a, 2s b between",

@@ -1,5 +1,5 @@
 // The folded form of a routine: a tree of repeats, which knows where each of its items starts.
-part lookup, written_out, sequence_lemmas, overflow_lemmas
+part lookup, written_out, origins, sequence_lemmas, overflow_lemmas, origin_lemmas
 
 import ./errors { Reason }
 import ./ramp { Bounds, Level, Ramp, Rounds, are_within, is_int }

@@ -86,10 +86,3 @@ proof fn rounds_have_no_negative(repeat: Repeat, count: Int, levels: [Level], ou
     rounds_have_no_negative(repeat, count - 1, levels, outer_counts)
   }
 }
-
-proof fn rests_so_far(repeat: Repeat, name: Str, count: Int, levels: [Level]) {
-  require 0 <= count <= repeat.rounds and repeat.has_as_rest_only(name)
-  claim count_named(repeat.rounds_written_out(count, levels), name) == min(count, repeat.rounds - 1)
-
-  if count > 0 { rests_so_far(repeat, name, count - 1, levels) }
-}

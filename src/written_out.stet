@@ -39,24 +39,6 @@ pub spec fn has_no_negative(lines: [Line]) -> Bool {
   every line in lines { line.micros >= 0 }
 }
 
-spec fn count_named(lines: [Line], name: Str) -> Int { lines.count(line => line.name == name) }
-
-// A rest between rounds occurs exactly one time fewer than the rounds. It's picked out by a name
-// that no other step in its repeat has.
-pub proof fn rest_occurs_one_time_fewer(repeat: Repeat, name: Str, levels: [Level]) {
-  require repeat.has_as_rest_only(name)
-  claim count_named(Item.repeat(repeat).written_out(levels), name) == repeat.rounds - 1
-
-  rests_so_far(repeat, name, repeat.rounds, levels)
-}
-
-spec fn Repeat.has_as_rest_only(self, name: Str) -> Bool {
-  every inside: Rounds {
-    count_named(@body.written_out(inside.levels), name) == 0
-      and count_named(@between.written_out(inside.levels), name) == 1
-  }
-}
-
 spec fn Extent.measures(self, lines: [Line], levels: [Level]) -> Bool {
   @steps == lines.size and @micros.value_in(levels) == total_micros(lines)
 }
