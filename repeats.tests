@@ -245,6 +245,7 @@ test "a step can carry a value, which climbs or falls as a duration does" {
 test "a value can reach either end of an Int, and no further" {
   expect parse("2x(1s a @ {Int.max_value() - 1}+1)").step(1)?.value == Int.max_value()
   expect parse("2x(1s a @ {Int.min_value() + 1}-1)").step(1)?.value == Int.min_value()
+  expect parse("2x(1s a @ -1-{Int.min_value()})").step(1)?.value == Int.max_value()
 
   value = each(
     "{Int.max_value() - 1}+1",
