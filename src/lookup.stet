@@ -91,7 +91,7 @@ fn find_in_repeat(
 
   done = repeat.rounds_before(target, start, levels)
   proof round_is_shorter(repeat, done + 1, levels, repeat.body.round_counts[..levels.size])
-  round_start = start.past_rounds(repeat, done, levels)
+  round_start = if done == 0 { start } else { start.past_rounds(repeat, done, levels) }
   spec earlier = repeat.rounds_written_out(done, levels)
   proof rounds_only_append(repeat, done + 1, repeat.rounds, levels)
   levels.push(Level { name: repeat.name, round: done + 1, rounds: repeat.rounds })
@@ -173,12 +173,9 @@ fn Offset.past(self, extent: Extent, levels: [Level]) -> Offset {
 
 // Moves past a repeat's first `count` rounds, and the rest after each of them.
 fn Offset.past_rounds(self, repeat: Repeat, count: Int, levels: [Level]) -> Offset {
-  proved require repeat.can_search(levels, self) and 0 <= count < repeat.rounds
+  proved require repeat.can_search(levels, self) and 1 <= count < repeat.rounds
   claim never panics
   claim result.is_after(self, repeat.rounds_written_out(count, levels))
-
-  // The rest of a repeat with one round never runs, so nothing bounds its length.
-  if count == 0 { return self }
 
   proof rounds_add_up(repeat, count, levels)
   proof rounds_only_append(repeat, count, repeat.rounds, levels)

@@ -109,15 +109,21 @@ fn read_ramp(
 ) -> Ramp {
   claim input.remaining() <= old input.remaining()
 
-  var ramp = Ramp { first: read_amount(edit input) }, changed_depths = List<Size>()
+  var ramp = Ramp { first: read_amount(edit input) }
+
+  // A change of zero leaves no trace in the ramp, so the repeats that have one are listed here.
+  var zero_depths = List<Size>()
   while eat_sign(edit input) is some(sign) {
     sign_offset = input.offset() - 1
     if repeat_names.is_empty() { fail error_at(input, sign_offset, :change_outside_repeat) }
     amount = read_amount(edit input)
     depth = eat_per(edit input, repeat_names) else (repeat_names.size - 1)
-    if changed_depths.has(depth) { fail error_at(input, sign_offset, :changes_twice) }
-    changed_depths.push(depth)
     ramp.changes.grow_to(depth + 1, 0)
+    if ramp.changes[depth] != 0 or zero_depths.has(depth) {
+      fail error_at(input, sign_offset, :changes_twice)
+    }
+
+    if amount == 0 { zero_depths.push(depth) }
     ramp.changes[depth] = sign * amount
   }
 
