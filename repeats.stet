@@ -68,7 +68,6 @@ pub fn Routine.step(self, position: Int) -> Step? {
   claim (result is not none) == (0 <= position < @step_count)
   claim if result is some(step) { step.position == position and @has_step(step) }
 
-  proof sequence.found_is_inside(@written_out())
   to_step(try @folded.find(:position(position)))
 }
 
@@ -89,7 +88,6 @@ pub fn Routine.at(self, elapsed: Duration) -> Progress? {
       and elapsed.micros() + now.routine_remaining.micros() == @duration.micros()
   }
 
-  proof sequence.found_is_inside(@written_out())
   step = to_step(try @folded.find(:micros(elapsed.micros())))
   step_remaining = step.duration - (elapsed - step.start)
   Progress { step, step_remaining, routine_remaining: @duration - elapsed }

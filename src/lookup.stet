@@ -27,8 +27,6 @@ pub fn Sequence.find(self, target: Target) -> Found? {
     found.answers(target) and found.is_in(@written_out([]), Offset {})
   }
 
-  proof whole_routine_is_short(self)
-  proof start_fits(self, @items.size, [])
   if not target.has_reached(Offset {}) or target.has_reached(Offset {}.past(@extent(), [])) {
     return none
   }
@@ -95,7 +93,6 @@ fn find_in_repeat(
   spec earlier = repeat.rounds_written_out(done, levels)
   proof rounds_only_append(repeat, done + 1, repeat.rounds, levels)
   levels.push(Level { name: repeat.name, round: done + 1, rounds: repeat.rounds })
-  prove are_within(levels, repeat.body.round_counts)
   proof start_fits(repeat.body, repeat.body.items.size, levels)
   body_end = round_start.past(repeat.body.extent(), levels)
   spec body = repeat.body.written_out(levels)

@@ -27,7 +27,6 @@ proof fn items_keep_lines(items: [Item], levels: [Level]) {
   if items.size > 0 {
     index = items.size - 1
     items_keep_lines(items[..index], levels)
-    items_split(items, index, levels)
     if items[index] is :repeat(repeat) { rounds_keep_lines(repeat, index, repeat.rounds, levels) }
   }
 }
@@ -42,14 +41,7 @@ proof fn rounds_keep_lines(repeat: Repeat, index: Int, round: Int, levels: [Leve
     rounds_keep_lines(repeat, index, round - 1, levels)
     items_keep_lines(repeat.body.items, inside)
     items_keep_lines(repeat.between.items, inside)
-    wrapping_keeps_lines(index, round, repeat.body.traced(inside))
-    wrapping_keeps_lines(index, round, repeat.between.traced(inside))
   }
-}
-
-proof fn wrapping_keeps_lines(index: Int, round: Int, steps: [Traced]) {
-  claim lines_of(in_round(index, round, steps)) == lines_of(steps)
-  claim lines_of(between_rounds(index, steps)) == lines_of(steps)
 }
 
 proof fn wrapping_keeps_origins_apart(index: Int, round: Int, steps: [Traced], origin: Origin) {
@@ -93,7 +85,6 @@ proof fn other_repeat_has_none(
 
   if round > 0 {
     other_repeat_has_none(repeat, index, round - 1, levels, origin)
-    one_more_round(repeat, index, round, levels, origin)
   }
 }
 

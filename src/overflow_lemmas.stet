@@ -28,14 +28,6 @@ spec fn Repeat.can_search(self, levels: [Level], start: Offset) -> Bool {
     and start.has_room_for(@rounds_written_out(@rounds, levels))
 }
 
-proof fn whole_routine_is_short(routine: Sequence) {
-  require routine.round_counts.is_empty()
-  require is_int(routine.written_out([]).size) and is_int(total_micros(routine.written_out([])))
-  claim routine.can_search([], Offset {})
-
-  stretch_is_smaller(routine, routine.items.size, [])
-}
-
 // A sequence's first items have no more steps, and take no longer, than all of them.
 proof fn stretch_is_smaller(sequence: Sequence, count: Int, levels: [Level]) {
   require 0 <= count <= sequence.items.size and are_within(levels, sequence.round_counts)
@@ -46,11 +38,6 @@ proof fn stretch_is_smaller(sequence: Sequence, count: Int, levels: [Level]) {
   claim sequence.length().value_in(levels) == total_micros(sequence.written_out(levels))
 
   start_is_right(sequence, count, Rounds { levels })
-  start_is_right(sequence, sequence.items.size, Rounds { levels })
-  prove has_no_negative(items_written_out(sequence.items, Rounds { levels }.levels))
-  prove items_written_out(sequence.items, levels)
-    == items_written_out(sequence.items[..count], levels)
-      + items_written_out(sequence.items[count..], levels)
   prefix_is_shorter(
     items_written_out(sequence.items[..count], levels),
     sequence.written_out(levels),
@@ -60,16 +47,6 @@ proof fn stretch_is_smaller(sequence: Sequence, count: Int, levels: [Level]) {
 proof fn prefix_is_shorter(prefix: [Line], lines: [Line]) {
   require prefix.is_prefix_of(lines) and has_no_negative(lines)
   claim 0 <= total_micros(prefix) <= total_micros(lines)
-}
-
-// A step starts inside its routine, and is no longer than it.
-pub proof fn found_is_inside(lines: [Line]) {
-  require has_no_negative(lines)
-  claim every found: Found {
-    if found.is_in(lines, Offset {}) {
-      0 <= found.start.micros <= total_micros(lines) and 0 <= found.micros <= total_micros(lines)
-    }
-  }
 }
 
 // What `Offset.past` needs, in order to move past the first `count` items.
@@ -127,11 +104,9 @@ proof fn item_is_shorter(sequence: Sequence, index: Int, levels: [Level]) {
   claim sequence.starts[index].micros.value_in(levels) + total_micros(lines)
     <= total_micros(sequence.written_out(levels))
 
-  items_split(sequence.items, index, levels)
   prove has_no_negative(items_written_out(sequence.items, Rounds { levels }.levels))
   start_is_right(sequence, index, Rounds { levels })
   start_is_right(sequence, index + 1, Rounds { levels })
-  stretch_is_smaller(sequence, index, levels)
   stretch_is_smaller(sequence, index + 1, levels)
 }
 
@@ -160,7 +135,6 @@ proof fn item_fits(sequence: Sequence, index: Int, levels: [Level]) {
     <= total_micros(sequence.written_out(levels))
 
   item_is_shorter(sequence, index, levels)
-  prove item.belongs_in(sequence.round_counts)
   prove every around: Rounds {
     if are_within(around.levels, sequence.round_counts) {
       is_int(total_micros(item.written_out(around.levels)))
@@ -172,6 +146,8 @@ proof fn item_fits(sequence: Sequence, index: Int, levels: [Level]) {
   match item {
     :step(action) => {
       ramp.subtotals_fit(action.micros, levels, sequence.round_counts)
+
+      // A value fits in every round because `add_step` refuses one that doesn't.
       if action.value is some(value) { ramp.subtotals_fit(value, levels, sequence.round_counts) }
     }
     :repeat(repeat) => parts_are_short(repeat, sequence.round_counts)
@@ -200,7 +176,6 @@ proof fn parts_are_short(repeat: Repeat, outer_counts: [Int]) {
     }
   } by {
     around = Rounds { levels: inside.levels[..outer_counts.size] }
-    prove are_within(around.levels, outer_counts)
     round_is_shorter(repeat, inside.levels[outer_counts.size].round, around.levels, outer_counts)
   }
 }
@@ -225,14 +200,9 @@ proof fn round_is_shorter(repeat: Repeat, round: Int, levels: [Level], outer_cou
   claim if round < repeat.rounds { rest == repeat.between.length().value_in(inside) }
 
   rounds_have_no_negative(repeat, repeat.rounds, levels, outer_counts)
-  rounds_only_append(repeat, round, repeat.rounds, levels)
   rounds_only_append(repeat, round - 1, repeat.rounds, levels)
   prefix_is_shorter(
     repeat.rounds_written_out(round, levels),
-    repeat.rounds_written_out(repeat.rounds, levels),
-  )
-  prefix_is_shorter(
-    repeat.rounds_written_out(round - 1, levels),
     repeat.rounds_written_out(repeat.rounds, levels),
   )
   stretch_is_smaller(repeat.body, 0, inside)

@@ -11,7 +11,6 @@ proof fn last_digits_are_whole(unit: Int, fraction: [u8], from: Int) {
     part = unit * numerator(fraction) / 10.power(fraction.size)
     prove unit * numerator(fraction) == part * 10 * scale
     prove unit * numerator(fraction[1..]) == (part * 10 - unit * (fraction[0] - '0')) * scale
-    prove is_whole(unit, fraction[1..])
     last_digits_are_whole(unit, fraction[1..], from - 1)
   }
 }

@@ -28,7 +28,6 @@ pub fn Ramp.at(self, levels: [Level]) -> i128 {
   for depth, level in levels {
     invariant value == @value_in(levels[..depth])
 
-    prove is_int(@value_in(levels[..depth])) and is_int(@value_in(levels[..depth + 1]))
     value += @change(depth) * (level.round - 1)
   }
 

@@ -51,12 +51,9 @@ pub proof fn subtotals_fit(ramp: Ramp, levels: [Level], counts: [Int]) {
   require ramp.always_fits(counts) and are_within(levels, counts)
   claim ramp.fits_on_the_way_to(levels)
 
-  prove is_int(ramp.value_in(Rounds { levels }.levels))
-
   if levels.size > 0 {
     outer = levels.size - 1
     outer_rounds_fit(ramp, counts[..outer], counts[outer])
-    prove counts[..outer] + [counts[outer]] == counts
     subtotals_fit(ramp, levels[..outer], counts[..outer])
   }
 }
