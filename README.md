@@ -53,17 +53,24 @@ A lookup does a binary search at each level. It took about 0.1 µs for the routi
 
 ## What's proved
 
-These hold for every routine that `parse` returns. "Written out" is defined in [src/written_out.stet](src/written_out.stet), on the tree that the parser builds.
+**For any text,** `parse` ends and doesn't panic. The same goes for a lookup, at any position or time. That covers every overflow and index, and the recursion has a proved depth. It assumes that memory doesn't run out, and that your program has left enough stack for 64 levels.
+
+**For every routine that `parse` returns,** these hold. "Written out" is defined in [src/written_out.stet](src/written_out.stet), on the tree that the parser builds.
 
 - The totals are exactly those of the routine written out, and none of its steps has a negative duration.
 - `step` and `at` give a step exactly when the position or time is inside the routine. It's the written-out step, with the same name, start, duration, value and rounds, and both times remaining are exact.
 - Steps follow each other with no gap or overlap, and `at` gives each one for as long as it lasts.
-- A rest between rounds occurs exactly one time fewer than the rounds. That's stated for a rest whose name no other step in its repeat has.
+- Each time that a repeat runs, each of its rests between rounds occurs exactly one time fewer than the rounds. `step` gives it once in each round but the last. A rest is picked out by its place in the tree ([src/origins.stet](src/origins.stet)), so other steps may share its name.
 
-Parsing and lookups are also proved to end, whatever they're given.
+**For one term of a duration,** such as `1.5h`, the sums are exact, given its digits and its unit. They only refuse it if it isn't a whole number of microseconds, or makes the duration too long.
 
-## What's only tested or checked at run time
+The claims are in [repeats.stet](repeats.stet), [proved.stet](proved.stet) and [src/quantities.stet](src/quantities.stet).
 
-- That the parser builds the tree that the text describes, and refuses only what it should, is tested. There are examples, damaged texts, and random routines that are compared with a model which writes them out.
-- The proofs are about calls that return, and the absence of panics is only tested. A lookup's arithmetic is checked as it runs, so an overflow would panic and not give a wrong answer.
-- Speed and memory aren't proved. The tests search routines of up to 2^63 - 1 steps.
+## What's only tested
+
+- **That the parser builds the tree that the text describes.** That includes finding each number, unit and name, and which steps are rests between rounds. Random routines are spelled in random ways ([tests/plan.tests](tests/plan.tests)), and compared with a model that writes them out ([tests/model.tests](tests/model.tests)). The rules about spelling also have examples ([tests/spelling.tests](tests/spelling.tests)).
+- **That a valid routine is accepted, and a malformed text is refused.** The proofs would allow a parser that refused everything. A second model checks routines of up to 2^63 - 1 steps, just inside and just outside the limits on durations, values and totals ([tests/limits.tests](tests/limits.tests)).
+- **An error's reason, offset, line and column.** Every reason has examples ([tests/errors.tests](tests/errors.tests)).
+- **Speed and memory.** The proof that a call ends doesn't say how soon. The tests search routines that are far too long to write out, and [a script](test/large_texts.stet) parses texts of several megabytes.
+
+`stet add` reports 5 loops that may not terminate, because their proofs need the package's claims. `stet prove deps` checks those. A program that itself says `must not panic` or `must terminate` is refused when it calls this package. A `claim terminates` or a `claim never panics except ["deep recursion"]` on your own function can be proved.
