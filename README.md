@@ -73,4 +73,4 @@ The claims are in [repeats.stet](repeats.stet), [proved.stet](proved.stet) and [
 - **An error's reason, offset, line and column.** Every reason has examples ([tests/errors.tests](tests/errors.tests)).
 - **Speed and memory.** The proof that a call ends doesn't say how soon. The tests search routines that are far too long to write out, and [a script](test/large_texts.stet) parses texts of several megabytes.
 
-`stet add` reports 5 loops that may not terminate, because their proofs need the package's claims. `stet prove deps` checks those. A program that itself says `must not panic` or `must terminate` is refused when it calls this package. A `claim terminates` or a `claim never panics except ["deep recursion"]` on your own function can be proved.
+`stet add` reports 5 loops that may not terminate, because their proofs need the package's claims. A program that says `must terminate` or `must not panic` can still call this package, and then proves what it needs of it ([test/strict_importer.sh](test/strict_importer.sh)).

@@ -195,7 +195,7 @@ spec fn Offset.is_after(self, start: Offset, lines: [Line]) -> Bool {
 
 // Whether the target falls among these lines, if they begin at `start`.
 pub spec fn Target.is_in(self, lines: [Line], start: Offset) -> Bool {
-  @has_reached(start) and not @is_past(lines, start)
+  @is_past([], start) and not @is_past(lines, start)
 }
 
 spec fn Target.is_past(self, lines: [Line], start: Offset) -> Bool {

@@ -10,7 +10,8 @@ spec fn Sequence.length(self) -> Ramp { @starts[@items.size].micros }
 spec fn Offset.has_room_for(self, lines: [Line]) -> Bool {
   @steps >= 0
     and is_int(@steps + lines.size)
-    and 0 <= @micros <= Int.max_value()
+    and @micros >= 0
+    and is_int(@micros)
     and is_int(@micros + total_micros(lines))
 }
 

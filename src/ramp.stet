@@ -164,7 +164,9 @@ pub spec fn are_within(levels: [Level], round_counts: [Int]) -> Bool {
     and every i in 0..levels.size { 1 <= levels[i].round <= round_counts[i] }
 }
 
-pub spec fn is_int(number: Int) -> Bool { Int.min_value() <= number <= Int.max_value() }
+// A term that's used in a `proved require` mustn't call ordinary code, even `Int.max_value()`. An
+// importer would only assume that the call returns, and then couldn't say `must not panic`.
+pub spec fn is_int(number: Int) -> Bool { -(1 << 63) <= number < 1 << 63 }
 
 // Whether its value fits in an Int in every round of repeats that have these numbers of rounds.
 pub spec fn Ramp.always_fits(self, round_counts: [Int]) -> Bool {
