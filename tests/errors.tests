@@ -81,9 +81,9 @@ test "each reason is reported at its offset, line and column" {
   }
 }
 
-test "a routine whose total is too long is refused at its start" {
+test "a routine whose total is too long is refused where it becomes so" {
   expect refusal("\n 1s a, 10000000x(2d b)")
-    == Error { reason: :too_long, offset: 0, line: 1, column: 1 }
+    == Error { reason: :too_long, offset: 8, line: 2, column: 8 }
 }
 
 test "an error prints as its line, its column and a message of its own" {
