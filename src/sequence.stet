@@ -8,6 +8,9 @@ import ./ramp { Bounds, Level, Ramp, Rounds, are_within, is_int }
 // brackets, since 63 levels of 2x(…) already have too many steps.
 pub const max_nesting = 64
 
+// The most that a Duration can hold.
+pub const longest_micros = 1 << 60
+
 pub type RoundCount = Int where it >= 1
 
 // A step as it's written.
@@ -29,6 +32,8 @@ pub type Sequence {
   starts: List<Extent> = [Extent {}],
 }
   claim @starts.size == @items.size + 1
+  // It fits in a Duration, so a total that's too long is refused at an item, which has a place.
+  claim @starts[@items.size].micros.first <= longest_micros
   claim every item in @items { item.belongs_in(@round_counts) }
   // `starts` is right, whichever rounds the sequence runs in.
   claim every around: Rounds {

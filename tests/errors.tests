@@ -86,6 +86,26 @@ test "a routine whose total is too long is refused where it becomes so" {
     == Error { reason: :too_long, offset: 8, line: 2, column: 8 }
 }
 
+test "the item that's blamed for a total is the first that doesn't fit" (items: List<(u8, u8)>) {
+  (opening, closing) = each(("", ""), ("(", ")"), ("1s a, 2x set(", ")"), ("2x(1x(", "))"))
+  var text: Text = opening, total = 0
+
+  // A Duration holds 2^16 of these units.
+  unit = 1 << 44
+  for (more_rounds, length) in items {
+    rounds = Int(more_rounds) + 1
+    step = "{unit * length}us a"
+    item = if rounds % 2 == 1 { "{rounds}x({step})" } else { "{unit * length * rounds}us a" }
+    total += rounds * length
+    if total > 1 << 16 {
+      expect refusal("{text}{item}, 1s b{closing}") == error_after(text, :too_long)
+      return
+    }
+
+    text += "{item},\n"
+  }
+}
+
 test "an error prints as its line, its column and a message of its own" {
   error = Error { reason: each(Reason.all), offset: 20, line: 3, column: 7 }
   expect "{error}" == "line 3, column 7: {error.reason.message}"
