@@ -24,4 +24,4 @@
 - A rest between rounds is only checked in the rounds that it follows, so `3x(1m on, 10s-10s rest between)` is accepted.
 - Each duration and change as it's written has to fit in a Duration, and each value and change in an Int, even one that never takes effect.
 - An error's line and column count from 1. A line ends at a line feed, and a column counts characters, so a tab is one.
-- When a routine's total is too long, the error usually points at the start of its text.
+- When a total is too long or has too many steps, the error points at the step or repeat that takes it past the limit. A routine with several faults is refused for just one.

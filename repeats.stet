@@ -56,8 +56,7 @@ pub fn parse(text: Str) -> Routine fails Error {
 
   folded = notation.parse(text)
   extent = folded.extent()
-  duration = to_duration(extent.micros.first)
-    else fail Error { reason: :too_long, offset: 0, line: 1, column: 1 }
+  duration = to_duration(extent.micros.first) else panic("a sequence fits in a Duration")
   Routine { duration, step_count: extent.steps, folded }
 }
 

@@ -9,7 +9,7 @@ import ./ramp { Bounds, Level, Ramp, Rounds, are_within, is_int }
 pub const max_nesting = 64
 
 // The most that a Duration can hold.
-pub const longest_micros = 1 << 60
+const longest_micros = 1 << 60
 
 pub type RoundCount = Int where it >= 1
 
@@ -32,7 +32,7 @@ pub type Sequence {
   starts: List<Extent> = [Extent {}],
 }
   claim @starts.size == @items.size + 1
-  // It fits in a Duration, so a total that's too long is refused at an item, which has a place.
+  // Its first run fits in a Duration, so a total that's too long is refused as an item is added.
   claim @starts[@items.size].micros.first <= longest_micros
   claim every item in @items { item.belongs_in(@round_counts) }
   // `starts` is right, whichever rounds the sequence runs in.
@@ -105,6 +105,7 @@ fn Sequence.add(edit self, take item: Item, extent: Extent) fails Reason {
   }
 
   end = @extent().plus(extent)
+  if end.micros.first > longest_micros { fail :too_long }
   prove every around: Rounds {
     if around.levels.size == @round_counts.size {
       are_measured(@items + [item], @starts + [end], around.levels)

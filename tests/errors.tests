@@ -47,7 +47,9 @@ fn examples(reason: Reason) -> List<Text> {
       "1s a, ^20000000d b",
       "2x(1s+^20000000d a)",
       "1s a, ^{most}x(0s+1h b)",
-      "{most / 3}x(0s+30us a), ^{most / 3}x(0s+30us b)",
+      "^{most / 3}x(0s+30us a), {most / 3}x(0s+30us b)",
+      "1s a, ^{most / 3}x(0s+30us b, 0s+30us c between)",
+      "2x(1s a, 13000000d b between, ^13000000d c between)",
     ]
   }
 }

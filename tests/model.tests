@@ -106,14 +106,19 @@ fn check_routine(edit rng: Rng, scale: Int) -> Outcome {
   var lines = List<Line>()
   write_out(plans, [], edit lines)
 
+  is_too_long = lines.sum(line => max(line.micros, 0)) > 1 << 60
   if lines.any(line => line.micros < 0) {
-    expect repeats.parse(text) fails Error { reason: :negative_duration, .. }
+    if is_too_long {
+      // The spec doesn't say which of two faults is reported.
+      expect repeats.parse(text) fails Error { reason: :negative_duration | :too_long, .. }
+    } else {
+      expect repeats.parse(text) fails Error { reason: :negative_duration, .. }
+    }
+
     return :negative
   }
 
-  var total: i128 = 0
-  for line in lines { total += line.micros }
-  if total > 1 << 60 {
+  if is_too_long {
     expect repeats.parse(text) fails Error { reason: :too_long, .. }
     return :too_long
   }
