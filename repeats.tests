@@ -256,5 +256,8 @@ test "a value can reach either end of an Int, and no further" {
   expect parse("3x(1s a @ {value})") fails Error { reason: :value_out_of_range, .. }
 }
 
+expect parse("2x(1s a @ 0-9223372036854775808)").step(1)?.value == Int.min_value()
+expect parse("2x(1s a @ -1+9223372036854775808)").step(1)?.value == Int.max_value()
+
 expect parse("1s a @ fast") fails Error { reason: :expected_value, offset: 7, .. }
 expect parse("1s a @ 2.5") fails Error { reason: :expected_value, offset: 7, .. }
