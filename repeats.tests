@@ -259,5 +259,17 @@ test "a value can reach either end of an Int, and no further" {
 expect parse("2x(1s a @ 0-9223372036854775808)").step(1)?.value == Int.min_value()
 expect parse("2x(1s a @ -1+9223372036854775808)").step(1)?.value == Int.max_value()
 
+test "a value can go from any Int to any other, and no further" (a: Int, b: Int) {
+  from = each(a, Int.min_value(), Int.max_value())
+  to: i128 = each(i128(b), Int.min_value(), Int.max_value()) + each(-1, 0, 1)
+  change = each("+{to - from}", "-{from - to}")
+  text = "2x(1s a @ {from}{change})"
+  if Int.of(to) is some(value) {
+    expect parse(text).step(0)?.value == from and parse(text).step(1)?.value == value
+  } else {
+    expect parse(text) fails Error { reason: :value_out_of_range, .. }
+  }
+}
+
 expect parse("1s a @ fast") fails Error { reason: :expected_value, offset: 7, .. }
 expect parse("1s a @ 2.5") fails Error { reason: :expected_value, offset: 7, .. }
