@@ -22,6 +22,6 @@
 - A change outside any repeat is refused, and so are two changes for the same repeat, as in `1m+30s+5s`, even if one is zero.
 - If two repeats around a step have the same name, `per` means the nearer one.
 - A rest between rounds is only checked in the rounds that it follows, so `3x(1m on, 10s-10s rest between)` is accepted.
-- Each duration and change as it's written has to fit in a Duration, and each value and change in an Int, even one that never takes effect.
+- Each duration and change as it's written has to fit in a Duration, and each number after an `@` has to be less than 2^64 in size, even one that never takes effect.
 - An error's line and column count from 1. A line ends at a line feed, and a column counts characters, so a tab is one.
 - When a total is too long or has too many steps, the error points at the step or repeat that takes it past the limit. A routine with several faults is refused for just one.

@@ -2,7 +2,7 @@
 import scan { Scanner }
 import ./errors { Error, error_at, error_here }
 import ./names { eat_between, eat_per, read_name, read_repeat_name }
-import ./quantities { eat_round_count, eat_sign, read_duration, read_value }
+import ./quantities { Amount, eat_round_count, eat_sign, read_duration, read_value }
 import ./ramp { Ramp }
 import ./sequence { Action, Repeat, RoundCount, Sequence, max_nesting }
 
@@ -105,7 +105,7 @@ fn read_action(edit input: Scanner, repeat_names: [Str]) -> Action {
 fn read_ramp(
   edit input: Scanner,
   repeat_names: [Str],
-  read_amount: fn(edit Scanner) -> Int fails Error,
+  read_amount: fn(edit Scanner) -> Amount fails Error,
 ) -> Ramp {
   claim input.remaining() <= old input.remaining()
 

@@ -9,6 +9,9 @@ import ./sequence { RoundCount }
 
 const digits = ascii_set("0123456789")
 
+// A number as it's written. It's wide enough for the change from any Int to any other.
+pub type Amount = i128 where -(1 << 64) < it < 1 << 64
+
 table unit_named(name: Str) -> Duration? {
   "d" or "day" or "days"                    => 24h
   "h" or "hr" or "hrs" or "hour" or "hours" => 1h
@@ -43,15 +46,15 @@ pub fn eat_sign(edit input: Scanner) -> Int? {
 }
 
 // Reads a whole number, which may be negative.
-pub fn read_value(edit input: Scanner) -> Int {
+pub fn read_value(edit input: Scanner) -> Amount {
   _ = input.skip_to_token()
   start = input.offset()
-  _ = input.eat("-")
-  if input.eat_while(digits).is_empty() or input.peek_byte() == '.' {
-    fail error_at(input, start, :expected_value)
-  }
+  is_negative = input.eat("-")
+  number = input.eat_while(digits)
+  if number.is_empty() or input.peek_byte() == '.' { fail error_at(input, start, :expected_value) }
 
-  input.text_since(start).to_int() else fail error_at(input, start, :value_out_of_range)
+  size = i128(number.to_u64() else fail error_at(input, start, :value_out_of_range))
+  if is_negative { -size } else { size }
 }
 
 // Reads a duration such as 30s, 1.5h or 1m 30s.

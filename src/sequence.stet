@@ -118,7 +118,7 @@ fn Sequence.add(edit self, take item: Item, extent: Extent) fails Reason {
   @starts.push(end)
 }
 
-// A step's changes fit in 64 bits, so its bounds only overflow 128 if it runs over 2^63 times.
+// A step's numbers are below 2^64, so its bounds only overflow if it runs 2^63 times or more.
 fn Sequence.bounds_of(self, ramp: Ramp) -> Bounds fails Reason {
   ramp.bounds(@round_counts) else fail :too_many_steps
 }

@@ -101,5 +101,5 @@ test "a rest in a repeat of one round is read, but never judged" {
 
 test "a number that's too large is refused, even where it never takes effect" {
   expect parse("1x(1s+20000000d a)") fails Error { reason: :too_long, .. }
-  expect parse("1x(1s a @ 0+9223372036854775808)") fails Error { reason: :value_out_of_range, .. }
+  expect parse("1x(1s a @ 0+18446744073709551616)") fails Error { reason: :value_out_of_range, .. }
 }
