@@ -51,6 +51,8 @@ A routine is refused if a duration would fall below zero in any round, or isn't 
 
 A lookup does a binary search at each level. It took about 0.1 µs for the routine at the top of this page, and under 1 µs for three levels with 10^18 steps.
 
+Memory grows with the text, and not with the rounds. A list of short steps took about 50 bytes for each byte of text, and repeats nested 64 deep took about 500, or 2.7 GB for 5 MB. `parse` sets no limit, so limit the size of text that you don't trust.
+
 ## What's proved
 
 **For any text,** `parse` ends and doesn't panic. The same goes for a lookup, at any position or time. That covers every overflow and index, and the recursion has a proved depth. It assumes that memory doesn't run out, and that your program has left enough stack for 64 levels.
@@ -62,7 +64,7 @@ A lookup does a binary search at each level. It took about 0.1 µs for the routi
 - Steps follow each other with no gap or overlap, and `at` gives each one for as long as it lasts.
 - Each time that a repeat runs, each of its rests between rounds occurs exactly one time fewer than the rounds. `step` gives it once in each round but the last. A rest is picked out by its place in the tree ([src/origins.stet](src/origins.stet)), so other steps may share its name.
 
-**For one term of a duration,** such as `1.5h`, the sums are exact, given its digits and its unit. They only refuse it if it isn't a whole number of microseconds, or makes the duration too long.
+**For one term of a duration,** such as `1.5h`, the sums are exact, given its digits and its unit. They only refuse it if it isn't a whole number of microseconds, or makes the duration too long. That the parser puts each term through those sums, and keeps their answer, is only tested.
 
 The claims are in [repeats.stet](repeats.stet), [proved.stet](proved.stet) and [src/quantities.stet](src/quantities.stet).
 

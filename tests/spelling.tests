@@ -65,6 +65,13 @@ test "a line break is only whitespace, and a name's words are joined by single s
   expect parse("30s on{gap}15s off") fails Error { reason: :expected_separator, .. }
 }
 
+test "a space that isn't ASCII, or a byte order mark, is refused outside quotes" {
+  odd = each("\u{a0}", "\u{3000}", "\u{feff}")
+  expect parse("{odd}30s on") fails Error { reason: :expected_duration, offset: 0, .. }
+  expect parse("30s{odd}on") fails Error { reason: :expected_name, offset: 3, .. }
+  expect first_name("30s \"{odd}\"") == odd
+}
+
 test "a word can have apostrophes, underscores, hyphens and joiners inside it" {
   word = each("child's", "child’s", "sit_up", "jack-in-the-box", "نیم\u{200c}خیز", "ශ්\u{200d}රී")
   expect first_name("1s {word}") == word
