@@ -55,7 +55,7 @@ fn examples(reason: Reason) -> List<Text> {
 }
 
 // Counts lines and characters one at a time, up to the end of `before`.
-fn error_after(before: Str, reason: Reason) -> Error {
+pub fn error_after(before: Str, reason: Reason) -> Error {
   var line = 1, column = 1
   for character in before.chars {
     if character == '\n' { line += 1 }
@@ -65,7 +65,7 @@ fn error_after(before: Str, reason: Reason) -> Error {
   Error { reason, offset: before.size, line, column }
 }
 
-fn refusal(text: Str) -> Error? {
+pub fn refusal(text: Str) -> Error? {
   _ = repeats.parse(text) catch error { return error }
   none
 }

@@ -1,5 +1,6 @@
 // Checks that `per` and `between` do what they say, or else are refused.
-import repeats { Error, parse }
+import repeats { Error, Step, parse }
+import ./errors { refusal }
 
 fn totals(text: Str) -> (Int, Duration) {
   routine = parse(text)
@@ -22,4 +23,86 @@ test "a name can have per in quotes, inside a word, or if the duration doesn't c
   expect routine.step(routine.step_count - 1) is some(last)
     and last.name == "lunges per side"
     and last.value == 10
+}
+
+table Word   | text: Str {
+  on         | "on"
+  set        | "set"
+  rest       | "休憩"
+  per        | "per"
+  upper      | "upper"
+  percussion | "percussion"
+  possessive | "per's"
+  accented   | "per\u{301}"
+}
+
+table Gap    | text: Str {
+  space      | " "
+  line_break | "\n\t"
+  hyphen     | "-"
+  underscore | "_"
+  several    | "__-"
+  trailing   | "_ "
+}
+
+// A word of a name, and the gap before it. Each bit of `capitals` puts one letter in upper case.
+data Piece { gap: Gap, word: Word, capitals: u8 }
+type Name = List<Piece> where 1 <= it.size <= 5
+
+fn spell(name: [Piece]) -> Text {
+  var text = ""
+  for index, piece in name {
+    if index > 0 { text += piece.gap.text }
+    for at, letter in piece.word.text.char_list() {
+      text += if (piece.capitals >> (at % 8)) & 1 == 1 {
+        "{letter}".upper_ascii()
+      } else {
+        "{letter}"
+      }
+    }
+  }
+
+  text
+}
+
+// Where one of a name's words starts, in bytes.
+fn start_of(name: [Piece], index: Int) -> Int {
+  spell(name[..=index]).size - name[index].word.text.size
+}
+
+fn steps(text: Str) -> List<Step?> {
+  routine = parse(text)
+  List.filled_by(routine.step_count, position => routine.step(position))
+}
+
+// A ^ marks the place for the step's duration and name.
+const settings: List<Text> = [
+  "3x set(2x(^))",
+  "1x set(1x(^ @ 8+1 per set))",
+  "2x set(1x(1s+1s a, ^ between))",
+  "2x set(3x(1s a,\n(^ @ 8), 1s+1s b))",
+]
+
+const changes: List<Text> = ["", "+5s", " - 0s", "+0s per set", "+5s per set-1s PER round"]
+
+test "a name means the same with or without quotes, unless it hides a keyword" (name: Name) {
+  for setting in settings {
+    for change in changes {
+      opening = "{setting.cut('^').0}30s{change} "
+      words = spell(name).words().list().join(" ")
+      quoted = setting.replace("^", "30s{change} \"{words}\"")
+      expect steps(quoted).size > 0
+
+      // Here the `per` is part of the change, and not of the name.
+      is_change_open = change != "" and not change.lower_ascii().contains("per")
+      if is_change_open and spell(name).lower_ascii().words().first() == "per" { continue }
+
+      text = setting.replace("^", "30s{change} {spell(name)}")
+      if name.find_where(piece => piece.word == :per and change != "") is some(index) {
+        expect (text, refusal(text)?.offset) == (text, some(opening.size + start_of(name, index)))
+      } else {
+        expect steps(text) == steps(quoted)
+      }
+    }
+  }
 }
