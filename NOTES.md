@@ -21,6 +21,7 @@
 - A duration's units are lower case, and go from largest to smallest, so `30s 15s on` is refused. `between`, `rounds`, `per` and a count's `x` can be in any case, and a repeat's name has to match exactly.
 - Line breaks are only whitespace, and don't separate steps. The words of a name are joined by single spaces.
 - Whitespace is ASCII, so a no-break space or a byte order mark outside quotes is refused.
+- If a step's duration has a change, even of zero, the word `per` in its unquoted name is refused, at its first letter. The word counts in any case, and a hyphen or an underscore parts words as a space does. A change in the step's value doesn't count.
 - A quoted name is kept as it's written. It can't be empty or contain a double quote.
 - An empty routine, empty brackets and a trailing separator are refused.
 - A change outside any repeat is refused, and so are two changes for the same repeat, as in `1m+30s+5s`, even if one is zero.

@@ -27,13 +27,13 @@ fn main() {
 | Write | For |
 |-|-|
 | `30s on`, `1m30s warm up`, `0.25s flash` | A step: a duration and a name. The units are `d`, `h`, `m`, `s`, `ms` and `us`, or words such as `min` and `seconds`. |
-| `5m "zone 2"` | A name with digits, punctuation or the word `between`. |
+| `5m "zone 2"` | A name with digits, punctuation or the word `between`, or with the word `per` if the step's duration changes. A name in quotes is always just a name. |
 | `30s on / 15s off, 1m walk` | One thing after another. `/` and `,` mean the same. |
 | `4x(30s on / 15s off)` | A repeat, with `x` or `×`. Brackets with no count only group. |
 | `3x set(1m plank)` | A repeat with a name of one word. Otherwise its name is `round`. |
 | `3x(1m plank, 20s rest between)` | A rest after every round but the last. Such steps go last in their repeat, and count as part of the round before them. `between rounds` works too. |
 | `5x(30s+5s on / 30s-5s off)` | Durations that climb or fall each round of the nearest repeat: 30s, 35s, 40s and so on. |
-| `3x set(4x(30s+5s-10s per set on))` | A change for each round of an outer repeat, here with one for the nearest too. |
+| `3x set(4x(30s+5s-10s per set on))` | A change for each round of an outer repeat, here with one for the nearest too. `per set` goes before the step's name. |
 | `8x(1m scales @ 80+5)` | A step with a value, such as a tempo or a brightness. It's a whole number, may be negative, and changes as a duration does. |
 
 ## The calls

@@ -25,6 +25,7 @@ pub table Reason        | message: Str {
   value_out_of_range    | "this value goes beyond what an Int can hold"
   too_many_steps        | "more steps than an Int can count"
   too_long              | "longer than a Duration can hold, which is about 36,000 years"
+  per_in_name           | `write "per" before the name, as in 30s+5s per set on, or quote the name`
 }
 
 // Why a text was refused, and where. `offset` counts bytes from 0, and `line` and `column` count

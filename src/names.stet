@@ -3,11 +3,19 @@ import scan { Scanner }
 import unicode
 import ./errors { error_at, error_here }
 
-// Reads a step's name, which is either some words or any text in double quotes.
-pub fn read_name(edit input: Scanner) -> Text {
+const joins = ascii_set("-_")
+
+// Reads a step's name, which is either some words or any text in double quotes. `has_change` says
+// whether a change is written in the step's duration.
+pub fn read_name(edit input: Scanner, has_change: Bool) -> Text {
   _ = input.skip_to_token()
   start = input.offset()
-  name = if input.eat(`"`) { read_quoted(edit input, start) } else { read_words(edit input) }
+  name = if input.eat(`"`) {
+    read_quoted(edit input, start)
+  } else {
+    read_words(edit input, has_change)
+  }
+
   if name.is_empty() { fail error_at(input, start, :expected_name) }
   name
 }
@@ -18,15 +26,34 @@ fn read_quoted(edit input: Scanner, quote_offset: Size) -> Text {
   name
 }
 
-fn read_words(edit input: Scanner) -> Text {
+fn read_words(edit input: Scanner, has_change: Bool) -> Text {
   claim input.remaining() <= old input.remaining()
 
   var words = List<Str>()
   while not is_at_keyword(input, "between") and eat_word(edit input) is some(word) {
+    refuse_keywords(input, word, has_change)
     words.push(word)
   }
 
   words.join(" ")
+}
+
+// Looks at each part of the word that was just read. Taken as a name, "30s+5s on per-set" would
+// silently climb with the wrong repeat.
+fn refuse_keywords(input: Scanner, word: Str, has_change: Bool) {
+  proved require word.size <= input.offset()
+
+  var rest = word.bytes
+  loop {
+    offset = input.offset() - rest.size
+    part = rest[..(rest.find_in(joins) else rest.size)]
+    if has_change and part.equals_no_case_ascii("per") {
+      fail error_at(input, offset, :per_in_name)
+    }
+
+    if part.size == rest.size { return }
+    rest = rest[part.size + 1..]
+  }
 }
 
 // Reads the word between a count and its bracket, as in 3x set(…).
@@ -70,6 +97,7 @@ fn is_at_word(edit input: Scanner) -> Bool {
 fn eat_word(edit input: Scanner) -> Str? {
   claim input.remaining() <= old input.remaining()
   claim if result is not none { input.remaining() < old input.remaining() }
+  claim if result is some(word) { word.size <= input.offset() }
 
   if not is_at_word(edit input) { return none }
   start = input.offset()

@@ -2,7 +2,7 @@ import ./errors { Error }
 
 fn name(text: Str) -> Text {
   var input = scan.new(text)
-  read_name(edit input)
+  read_name(edit input, has_change: false)
 }
 
 expect name(" on / 15s off") == "on"

@@ -96,12 +96,13 @@ fn read_repeat(
 
 fn read_action(edit input: Scanner, repeat_names: [Str]) -> Action {
   micros = read_ramp(edit input, repeat_names, (edit rest) => read_duration(edit rest).micros())
-  name = read_name(edit input)
+  name = read_name(edit input, has_change: not micros.changes.is_empty())
   if not input.eat_token("@") { return Action { name, micros, value: none } }
   Action { name, micros, value: read_ramp(edit input, repeat_names, read_value) }
 }
 
-// Reads an amount, and how it changes each round, as in 30s+5s-10s per set.
+// Reads an amount, and how it changes each round, as in 30s+5s-10s per set. The ramp's `changes`
+// are only empty if none is written, not even one of zero.
 fn read_ramp(
   edit input: Scanner,
   repeat_names: [Str],
@@ -111,7 +112,7 @@ fn read_ramp(
 
   var ramp = Ramp { first: read_amount(edit input) }
 
-  // A change of zero leaves no trace in the ramp, so the repeats that have one are listed here.
+  // In the ramp a change of zero looks like padding, so the repeats that have one are listed here.
   var zero_depths = List<Size>()
   while eat_sign(edit input) is some(sign) {
     sign_offset = input.offset() - 1

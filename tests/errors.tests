@@ -51,6 +51,12 @@ fn examples(reason: Reason) -> List<Text> {
       "1s a, ^{most / 3}x(0s+30us b, 0s+30us c between)",
       "2x(1s a, 13000000d b between, ^13000000d c between)",
     ]
+    :per_in_name => [
+      "2x set(2x(1s+1s a ^per set))",
+      "2x(1s+1s ^Per-round a)",
+      "2x(1s+1s per round ^per round a)",
+      "1x(1s a, 1s-0s é_^per between)",
+    ]
   }
 }
 

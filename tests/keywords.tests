@@ -14,6 +14,11 @@ test "a per in the name of a step whose duration changes is refused" {
   expect totals("3x set(4x(30s+5s per set on))") == (12, 420s)
 }
 
+test "a repeat's name can have a keyword in it" {
+  name = each("per", "per-set", "reps_PER_side")
+  expect totals("3x {name}(4x(30s+5s per {name} on))") == (12, 420s)
+}
+
 test "a name can have per in quotes, inside a word, or if the duration doesn't change" {
   expect totals(`3x(30s+5s "lunges per side")`) == (3, 105s)
   expect totals("3x(30s+5s upper percussion)") == (3, 105s)
