@@ -30,6 +30,23 @@ test "a name can have per in quotes, inside a word, or if the duration doesn't c
     and last.value == 10
 }
 
+test "between rounds is refused if the round is a repeat further out" {
+  expect parse("3x(4x rep(30s on, 1m rest between rounds))") fails Error { line: 1, column: 27, .. }
+  expect parse("2x Rounds(2x set(1x rep(30s on, 1m rest between rounds)))") fails Error {
+    line: 1,
+    column: 41,
+    ..,
+  }
+
+  expect totals("3x(4x rep(30s on, 1m rest between))") == (21, 900s)
+  expect totals("3x(4x rep(30s on), 1m rest between rounds)") == (14, 480s)
+}
+
+test "between rounds means the nearest repeat if that's the round, or none is" {
+  expect totals("3x(4x(30s on, 1m rest between rounds))") == (21, 900s)
+  expect totals("3x set(4x rep(30s on, 1m rest between rounds))") == (21, 900s)
+}
+
 table Word   | text: Str {
   on         | "on"
   set        | "set"
