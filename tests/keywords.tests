@@ -128,3 +128,51 @@ test "a name means the same with or without quotes, unless it hides a keyword" (
     }
   }
 }
+
+table Title  | text: Str    | is_round: Bool {
+  unnamed    | ""           | true
+  round      | "round"      | true
+  rounds     | "rounds"     | true
+  capital    | "Round"      | true
+  mixed      | "rOUNDS"     | true
+  set        | "set"        | false
+  around     | "around"     | false
+  round_trip | "round-trip" | false
+  between    | "between"    | false
+}
+
+// One of the repeats around a rest. `is_grouped` puts it in brackets that only group.
+data Layer { title: Title, rounds: Count, is_grouped: Bool }
+type Count = Int where 1 <= it <= 3
+type Layers = List<Layer> where 1 <= it.size <= 4
+
+// Returns the text before and after a rest that ends the last of these repeats.
+fn around_rest(layers: [Layer]) -> (Text, Text) {
+  // The repeats that have closed by then have no say.
+  var opening = "2x(1s a), ", closing = ""
+  for layer in layers {
+    opening += "{if layer.is_grouped { "(" } else { "" }}{layer.rounds}x {layer.title.text}("
+    closing += if layer.is_grouped { "))" } else { ")" }
+  }
+
+  (opening + "2x(1s b), 2x lap(1s c), ", closing)
+}
+
+test "if a routine has rounds, a rest between rounds falls between nothing else" (layers: Layers) {
+  (opening, closing) = around_rest(layers)
+  before = opening + each("1m rest ", `1m "rest"`, "1m rest @ 5\n")
+  bare = steps("{before}between{closing}")
+
+  // A bare `between` follows every round but the last of the nearest repeat.
+  nearest = layers[layers.size - 1]
+  var rest_count = nearest.rounds - 1
+  for layer in layers[..layers.size - 1] { rest_count *= layer.rounds }
+  expect bare.count(step => step?.name == "rest") == rest_count
+
+  text = "{before}{each("between rounds", "Between\n ROUNDS")}{closing}"
+  if nearest.title.is_round or layers.all(layer => not layer.title.is_round) {
+    expect steps(text) == bare
+  } else {
+    expect (text, refusal(text)?.offset) == (text, some(before.size))
+  }
+}
