@@ -4,7 +4,6 @@
 - **Does `/` mark a rest as between rounds?** SPEC.md doesn't say what the mark is. Here `/` and `,` both just mean "then", and the mark is the word `between`. So the spec's example has 27 steps, lasts 15 minutes and ends with a rest.
 - **Which values climb or fall?** Here a step's duration does, and so does a whole number that a step may carry, such as a tempo. Each changes by a fixed amount per round. The number of rounds in a repeat doesn't change.
 - **Is "the time remaining" the step's or the routine's?** A lookup gives both.
-- **Which repeat does `between rounds` mean?** Here it's always the nearest. So `3x(4x rep(30s on, 1m rest between rounds))` rests between reps, though `per round` there would mean the outer repeat. That text could be refused instead.
 - **Should a likely slip in a name be refused?** Here `10s rest between-rounds` and `30s+5s on per set` are plain steps named "rest between-rounds" and "on per set", and `1h 400m repeats` lasts 7h40m. Refusing the first two would make names such as "lunges per side" need quotes. For the last, a term could have to be less than the unit before it, which would also refuse `1m90s`.
 - **Should there be a limit on a text's size?** Here there's none, so rule 7 only holds while memory lasts. README.md says how much a text can take.
 
@@ -22,6 +21,7 @@
 - Line breaks are only whitespace, and don't separate steps. The words of a name are joined by single spaces.
 - Whitespace is ASCII, so a no-break space or a byte order mark outside quotes is refused.
 - If a step's duration has a change, even of zero, the word `per` in its unquoted name is refused, at its first letter. The word counts in any case, and a hyphen or an underscore parts words as a space does. A change in the step's value doesn't count.
+- Where `between rounds` is refused for a round further out, a repeat is called round if it has no name, or is named `round` or `rounds` in any case. The error points at `between`.
 - A quoted name is kept as it's written. It can't be empty or contain a double quote.
 - An empty routine, empty brackets and a trailing separator are refused.
 - A change outside any repeat is refused, and so are two changes for the same repeat, as in `1m+30s+5s`, even if one is zero.

@@ -31,7 +31,7 @@ fn main() {
 | `30s on / 15s off, 1m walk` | One thing after another. `/` and `,` mean the same. |
 | `4x(30s on / 15s off)` | A repeat, with `x` or `×`. Brackets with no count only group. |
 | `3x set(1m plank)` | A repeat with a name of one word. Otherwise its name is `round`. |
-| `3x(1m plank, 20s rest between)` | A rest after every round but the last. Such steps go last in their repeat, and count as part of the round before them. `between rounds` works too. |
+| `3x(1m plank, 20s rest between)` | A rest after every round but the last. Such steps go last in their repeat, and count as part of the round before them. `between` always means the nearest repeat. So does `between rounds`, but it's refused if that repeat isn't called round and one further out is. |
 | `5x(30s+5s on / 30s-5s off)` | Durations that climb or fall each round of the nearest repeat: 30s, 35s, 40s and so on. |
 | `3x set(4x(30s+5s-10s per set on))` | A change for each round of an outer repeat, here with one for the nearest too. `per set` goes before the step's name. |
 | `8x(1m scales @ 80+5)` | A step with a value, such as a tempo or a brightness. It's a whole number, may be negative, and changes as a duration does. |

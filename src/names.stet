@@ -70,13 +70,25 @@ pub fn eat_per(edit input: Scanner, repeat_names: [Str]) -> Size? {
 }
 
 // Consumes "between" or "between rounds", and returns whether it did.
-pub fn eat_between(edit input: Scanner) -> Bool {
+pub fn eat_between(edit input: Scanner, repeat_names: [Str]) -> Bool {
+  _ = input.skip_to_token()
+  start = input.offset()
   if not eat_keyword(edit input, "between") { return false }
-  _ = eat_keyword(edit input, "rounds")
+
+  // A rest belongs to the nearest repeat, but "rounds" would name the one further out.
+  if eat_keyword(edit input, "rounds")
+      and repeat_names.find_last_where(is_called_round) is some(depth)
+      and depth < repeat_names.size - 1 {
+    fail error_at(input, start, :round_is_further_out)
+  }
 
   // "between sets" might mean another repeat, and "dribble between cones" isn't a rest at all.
   if is_at_word(edit input) { fail error_here(input, :words_after_between) }
   true
+}
+
+fn is_called_round(repeat_name: Str) -> Bool {
+  repeat_name.equals_no_case_ascii("round") or repeat_name.equals_no_case_ascii("rounds")
 }
 
 fn eat_keyword(edit input: Scanner, keyword: Str) -> Bool {

@@ -55,7 +55,7 @@ fn read_item(edit input: Scanner, edit body: Sequence, repeat_names: [Str]) -> W
     body.add_repeat(repeat) catch reason { fail error_at(input, offset, reason) }
   } else {
     step = WrittenStep { action: read_action(edit input, repeat_names), offset }
-    if eat_between(edit input) { return step }
+    if eat_between(edit input, repeat_names) { return step }
     add_step(input, edit body, step)
   }
 

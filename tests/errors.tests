@@ -57,6 +57,10 @@ fn examples(reason: Reason) -> List<Text> {
       "2x(1s+1s per round ^per round a)",
       "1x(1s a, 1s-0s é_^per between)",
     ]
+    :round_is_further_out => [
+      "2x(2x rep(1s a, 1s b ^between rounds))",
+      `1x ROUND(1x rep(1s a, 1s b between, 1s "c" @ 5 ^Between Rounds))`,
+    ]
   }
 }
 

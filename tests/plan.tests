@@ -9,7 +9,9 @@ pub data Block { name: Text, rounds: Int, plans: List<Plan> }
 pub type Plan = drill(Drill) | group(List<Plan>) | repeat(Block)
 
 // Few enough that nested repeats often share one. A repeat called "round" may be left unnamed.
-pub const repeat_names: List<Text> = ["round", "round", "set", "Set", "per", "x", "mi-série"]
+pub const repeat_names: List<Text> = [
+  "round", "round", "Rounds", "set", "Set", "per", "x", "mi-série",
+]
 
 const plain_names: List<Text> = ["on", "rest", "sit up", "x", "s", "push-ups", "休憩", "perch"]
 const quoted_names: List<Text> = ["zone 2", "per set", "in between", " a\n b ", "2x(1s a @ 5), /"]
@@ -28,6 +30,12 @@ pub fn pick<T: Copy>(edit rng: Rng, items: [T]) -> T { items[rng.below(items.siz
 
 // Whether `per` can't name the repeat at `depth`, because a nearer one has the same name.
 pub fn is_hidden(names: [Text], depth: Int) -> Bool { names[depth + 1..].has(names[depth]) }
+
+// Whether a rest in these repeats can be marked `between rounds`, and not only `between`.
+fn can_say_rounds(names: [Text]) -> Bool {
+  are_rounds = names.map(name => name.lower_ascii() is "round" | "rounds")
+  are_rounds.last() == true or not are_rounds.has(true)
+}
 
 // Returns one of the texts that mean these plans.
 pub fn spell(plans: [Plan], edit rng: Rng) -> Text {
@@ -92,7 +100,7 @@ fn Writer.write_drill(edit self, drill: Drill, names: [Text]) {
 
   if drill.is_between {
     @write_apart(@one_of(["between", "Between", "BETWEEN"]))
-    if @rng.chance(0.5) { @write_apart(@one_of(["rounds", "Rounds"])) }
+    if can_say_rounds(names) and @rng.chance(0.5) { @write_apart(@one_of(["rounds", "Rounds"])) }
   }
 }
 
