@@ -47,6 +47,17 @@ test "between rounds means the nearest repeat if that's the round, or none is" {
   expect totals("3x set(4x rep(30s on, 1m rest between rounds))") == (21, 900s)
 }
 
+test "a between that's joined to another word of a name is refused" {
+  expect parse("3x(1m on, 10s rest between-rounds)") fails Error { line: 1, column: 20, .. }
+  expect parse("3x(1m on, 10s rest in-between)") fails Error { line: 1, column: 23, .. }
+  expect parse("10s rest_Between") fails Error { line: 1, column: 10, .. }
+}
+
+test "a name can have between in quotes, or inside a word" {
+  expect totals(`3x(1m on, 10s "rest between-rounds")`) == (6, 210s)
+  expect totals("3x(1m on, 10s betweenness)") == (6, 210s)
+}
+
 table Word   | text: Str {
   on         | "on"
   set        | "set"
