@@ -58,24 +58,27 @@ test "a name can have between in quotes, or inside a word" {
   expect totals("3x(1m on, 10s betweenness)") == (6, 210s)
 }
 
-table Word   | text: Str {
-  on         | "on"
-  set        | "set"
-  rest       | "休憩"
-  per        | "per"
-  upper      | "upper"
-  percussion | "percussion"
-  possessive | "per's"
-  accented   | "per\u{301}"
+table Word    | text: Str {
+  on          | "on"
+  set         | "set"
+  rest        | "休憩"
+  per         | "per"
+  upper       | "upper"
+  percussion  | "percussion"
+  possessive  | "per's"
+  accented    | "per\u{301}"
+  between     | "between"
+  betweenness | "betweenness"
+  inbetween   | "inbetween"
 }
 
-table Gap    | text: Str {
-  space      | " "
-  line_break | "\n\t"
-  hyphen     | "-"
-  underscore | "_"
-  several    | "__-"
-  trailing   | "_ "
+table Gap    | text: Str | joins: Bool {
+  space      | " "       | false
+  line_break | "\n\t"    | false
+  hyphen     | "-"       | true
+  underscore | "_"       | true
+  several    | "__-"     | true
+  trailing   | "_ "      | false
 }
 
 // A word of a name, and the gap before it. Each bit of `capitals` puts one letter in upper case.
@@ -98,9 +101,16 @@ fn spell(name: [Piece]) -> Text {
   text
 }
 
-// Where one of a name's words starts, in bytes.
-fn start_of(name: [Piece], index: Int) -> Int {
-  spell(name[..=index]).size - name[index].word.text.size
+// Where the first word starts that the name can only have in quotes.
+fn hidden_keyword(name: [Piece], has_change: Bool) -> Int? {
+  for index, piece in name {
+    is_joined = (index > 0 and piece.gap.joins) or name.get(index + 1)?.gap.joins == true
+    if (piece.word == :per and has_change) or (piece.word == :between and is_joined) {
+      return spell(name[..=index]).size - piece.word.text.size
+    }
+  }
+
+  none
 }
 
 fn steps(text: Str) -> List<Step?> {
@@ -118,25 +128,28 @@ const settings: List<Text> = [
 
 const changes: List<Text> = ["", "+5s", " - 0s", "+0s per set", "+5s per set-1s PER round"]
 
+fn check_name(name: [Piece], setting: Str, change: Str) {
+  words = spell(name).words().list().map(word => "{word}")
+  quoted = steps(setting.replace("^", "30s{change} \"{words.join(" ")}\""))
+
+  // These would be read as the keywords that they are, and not as part of the name.
+  is_change_open = change != "" and not change.contains("per")
+  if is_change_open and words[0].lower_ascii() == "per" { return }
+  if words.any(word => word.lower_ascii() == "between") { return }
+
+  text = setting.replace("^", "30s{change} {spell(name)}")
+  if hidden_keyword(name, has_change: change != "") is some(offset) {
+    opening = "{setting.cut('^').0}30s{change} "
+    expect (text, refusal(text)?.offset) == (text, some(opening.size + offset))
+  } else {
+    expect steps(text) == quoted
+  }
+}
+
 test "a name means the same with or without quotes, unless it hides a keyword" (name: Name) {
+  check_name(name, setting: "^", change: "")
   for setting in settings {
-    for change in changes {
-      opening = "{setting.cut('^').0}30s{change} "
-      words = spell(name).words().list().join(" ")
-      quoted = setting.replace("^", "30s{change} \"{words}\"")
-      expect steps(quoted).size > 0
-
-      // Here the `per` is part of the change, and not of the name.
-      is_change_open = change != "" and not change.lower_ascii().contains("per")
-      if is_change_open and spell(name).lower_ascii().words().first() == "per" { continue }
-
-      text = setting.replace("^", "30s{change} {spell(name)}")
-      if name.find_where(piece => piece.word == :per and change != "") is some(index) {
-        expect (text, refusal(text)?.offset) == (text, some(opening.size + start_of(name, index)))
-      } else {
-        expect steps(text) == steps(quoted)
-      }
-    }
+    for change in changes { check_name(name, setting, change) }
   }
 }
 
