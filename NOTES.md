@@ -20,7 +20,8 @@
 - A duration's units are lower case, and go from largest to smallest, so `30s 15s on` is refused. `between`, `rounds`, `per` and a count's `x` can be in any case, and a repeat's name has to match exactly.
 - Line breaks are only whitespace, and don't separate steps. The words of a name are joined by single spaces.
 - Whitespace is ASCII, so a no-break space or a byte order mark outside quotes is refused.
-- If a step's duration has a change, even of zero, the word `per` in its unquoted name is refused, at its first letter. The word counts in any case, and a hyphen or an underscore parts words as a space does. A change in the step's value doesn't count.
+- An unquoted step name is refused for the word `per` if the step's duration has a change, even of zero, and for the word `between` if it's joined to another word, in a repeat or not. A change in the step's value doesn't count, and a repeat's name may have either word.
+- Those two words count in any case, and a hyphen or an underscore parts words as a space does. The error points at the word's first letter.
 - Where `between rounds` is refused for a round further out, a repeat is called round if it has no name, or is named `round` or `rounds` in any case. The error points at `between`.
 - A quoted name is kept as it's written. It can't be empty or contain a double quote.
 - An empty routine, empty brackets and a trailing separator are refused.

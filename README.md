@@ -27,7 +27,7 @@ fn main() {
 | Write | For |
 |-|-|
 | `30s on`, `1m30s warm up`, `0.25s flash` | A step: a duration and a name. The units are `d`, `h`, `m`, `s`, `ms` and `us`, or words such as `min` and `seconds`. |
-| `5m "zone 2"` | A name with digits, punctuation or the word `between`, or with the word `per` if the step's duration changes. A name in quotes is always just a name. |
+| `5m "zone 2"` | A name with digits, punctuation or the word `between`, as in `in-between`. The word `per` needs quotes too if the step's duration has a change. A name in quotes is always just a name. |
 | `30s on / 15s off, 1m walk` | One thing after another. `/` and `,` mean the same. |
 | `4x(30s on / 15s off)` | A repeat, with `x` or `×`. Brackets with no count only group. |
 | `3x set(1m plank)` | A repeat with a name of one word. Otherwise its name is `round`. |

@@ -127,7 +127,7 @@ expect listing(`2x(1s a, 2s walk between, 3s "sit" between)`) == "1s a, 2s walk,
 expect listing("2x(2x(1s a, 2s b between), 3s c between)")
   == "1s a, 2s b, 1s a, 3s c, 1s a, 2s b, 1s a"
 
-expect listing(`1x(1s "dribble between cones", 2s in-between)`)
+expect listing(`1x(1s "dribble between cones", 2s "in-between")`)
   == "1s dribble between cones, 2s in-between"
 
 test "a rest between rounds belongs to the round before it" {

@@ -27,6 +27,7 @@ pub table Reason        | message: Str {
   too_long              | "longer than a Duration can hold, which is about 36,000 years"
   per_in_name           | `write "per" before the name, as in 30s+5s per set on, or quote the name`
   round_is_further_out  | `this repeat isn't the round: write just "between", or move the rest out`
+  joined_between        | `write "between" on its own, as in 10s rest between, or quote the name`
 }
 
 // Why a text was refused, and where. `offset` counts bytes from 0, and `line` and `column` count

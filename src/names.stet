@@ -39,7 +39,7 @@ fn read_words(edit input: Scanner, has_change: Bool) -> Text {
 }
 
 // Looks at each part of the word that was just read. Taken as a name, "30s+5s on per-set" would
-// silently climb with the wrong repeat.
+// silently climb with the wrong repeat, and "10s rest in-between" would follow the last round too.
 fn refuse_keywords(input: Scanner, word: Str, has_change: Bool) {
   proved require word.size <= input.offset()
 
@@ -49,6 +49,10 @@ fn refuse_keywords(input: Scanner, word: Str, has_change: Bool) {
     part = rest[..(rest.find_in(joins) else rest.size)]
     if has_change and part.equals_no_case_ascii("per") {
       fail error_at(input, offset, :per_in_name)
+    }
+
+    if part.equals_no_case_ascii("between") and part.size < word.trim_chars(joins).size {
+      fail error_at(input, offset, :joined_between)
     }
 
     if part.size == rest.size { return }

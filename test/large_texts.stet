@@ -36,6 +36,14 @@ fn check_long_tokens() {
     routine.step(1) is some(step) and step.name == name and step.start == 1.5s and step.value == 7,
     "long numbers and names",
   )
+
+  long_word = "2x(1s+1s {"a-".repeat(million)}"
+  for keyword in ["per", "between"] {
+    check(
+      refusal("{long_word}{keyword})")?.offset == long_word.size,
+      "a keyword that ends a long word",
+    )
+  }
 }
 
 fn check_deep_nesting() {

@@ -61,6 +61,11 @@ fn examples(reason: Reason) -> List<Text> {
       "2x(2x rep(1s a, 1s b ^between rounds))",
       `1x ROUND(1x rep(1s a, 1s b between, 1s "c" @ 5 ^Between Rounds))`,
     ]
+    :joined_between => [
+      "2x(1s a, 1s b ^between-rounds)",
+      "1s é-^BETWEEN",
+      "1x(1s a_^between_b between)",
+    ]
   }
 }
 

@@ -15,7 +15,7 @@ test "a per in the name of a step whose duration changes is refused" {
 }
 
 test "a repeat's name can have a keyword in it" {
-  name = each("per", "per-set", "reps_PER_side")
+  name = each("per", "per-set", "reps_PER_side", "between", "in-between")
   expect totals("3x {name}(4x(30s+5s per {name} on))") == (12, 420s)
 }
 
@@ -52,6 +52,9 @@ test "a between that's joined to another word of a name is refused" {
   expect parse("3x(1m on, 10s rest in-between)") fails Error { line: 1, column: 23, .. }
   expect parse("10s rest_Between") fails Error { line: 1, column: 10, .. }
 }
+
+// An underscore with nothing after it joins no other word.
+expect parse("10s rest between_").step(0)?.name == "rest between_"
 
 test "a name can have between in quotes, or inside a word" {
   expect totals(`3x(1m on, 10s "rest between-rounds")`) == (6, 210s)

@@ -41,7 +41,7 @@ test "keywords and a count's x can be in any case" {
 }
 
 test "a word that only starts with a keyword is a name" {
-  name = each("percussion", "per's", "betweenness", "between-sets", "rounds")
+  name = each("percussion", "per's", "betweenness", "between's", "rounds")
   routine = parse("2x(1s a, 1s+1s {name})")
   expect routine.step_count == 4 and routine.step(3)?.name == name
 }
