@@ -41,7 +41,8 @@ fn read_words(edit input: Scanner, has_change: Bool) -> Text {
 // Looks at each part of the word that was just read. Taken as a name, "30s+5s on per-set" would
 // silently climb with the wrong repeat, and "10s rest in-between" would follow the last round too.
 fn refuse_keywords(input: Scanner, word: Str, has_change: Bool) {
-  proved require word.size <= input.offset()
+  // Calling `input.offset()` here would shut out an importer that says `must not panic`.
+  proved require word.size <= input.text.size - input.rest.size
 
   var rest = word.bytes
   loop {
