@@ -28,13 +28,17 @@ fn main() {
 |-|-|
 | `30s on`, `1m30s warm up`, `0.25s flash` | A step: a duration and a name. The units are `d`, `h`, `m`, `s`, `ms` and `us`, or words such as `min` and `seconds`. |
 | `5m "zone 2"` | A name with digits, punctuation or the word `between`, as in `in-between`. The word `per` needs quotes too if the step's duration has a change. A name in quotes is always just a name. |
-| `30s on / 15s off, 1m walk` | One thing after another. `/` and `,` mean the same. |
+| `30s on / 15s off, 1m walk` | One thing after another. `/` and `,` both mean "then". Only `between` marks a rest between rounds. |
 | `4x(30s on / 15s off)` | A repeat, with `x` or `×`. Brackets with no count only group. |
 | `3x set(1m plank)` | A repeat with a name of one word. Otherwise its name is `round`. |
 | `3x(1m plank, 20s rest between)` | A rest after every round but the last. Such steps go last in their repeat, and count as part of the round before them. `between` always means the nearest repeat. So does `between rounds`, but it's refused if that repeat isn't called round and one further out is. |
 | `5x(30s+5s on / 30s-5s off)` | Durations that climb or fall each round of the nearest repeat: 30s, 35s, 40s and so on. |
 | `3x set(4x(30s+5s-10s per set on))` | A change for each round of an outer repeat, here with one for the nearest too. `per set` goes before the step's name. |
 | `8x(1m scales @ 80+5)` | A step with a value, such as a tempo or a brightness. It's a whole number, may be negative, and changes as a duration does. |
+
+**`m` always means minutes, and never metres, so `400m run` lasts 400 minutes.** Put a distance in a quoted name, as in `90s "400m run"`. A term can be larger than the unit before it, as in `1m90s`.
+
+Durations and values can climb or fall, but a repeat's number of rounds can't.
 
 ## The calls
 
@@ -72,6 +76,7 @@ The claims are in [repeats.stet](repeats.stet), [proved.stet](proved.stet) and [
 
 - **That the parser builds the tree that the text describes.** That includes finding each number, unit and name, and which steps are rests between rounds. Random routines are spelled in random ways ([tests/plan.tests](tests/plan.tests)), and compared with a model that writes them out ([tests/model.tests](tests/model.tests)). The rules about spelling also have examples ([tests/spelling.tests](tests/spelling.tests)).
 - **That a valid routine is accepted, and a malformed text is refused.** The proofs would allow a parser that refused everything. A second model checks routines of up to 2^63 - 1 steps, just inside and just outside the limits on durations, values and totals ([tests/limits.tests](tests/limits.tests)).
+- **That a `per` or a `between` does what it says, or is refused.** Random names are compared with the same names in quotes, and `between rounds` with a bare `between` in random repeats ([tests/keywords.tests](tests/keywords.tests)).
 - **An error's reason, offset, line and column.** Every reason has examples ([tests/errors.tests](tests/errors.tests)).
 - **Speed and memory.** The proof that a call ends doesn't say how soon. The tests search routines that are far too long to write out, and [a script](test/large_texts.stet) parses texts of several megabytes.
 

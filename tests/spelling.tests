@@ -32,6 +32,13 @@ test "units go from largest to smallest, with none used twice" {
   }
 }
 
+test "m always means minutes, so a distance goes in a quoted name" {
+  expect parse("400m run").duration == 400m and parse("1m90s run").duration == 150s
+  expect parse(`90s "400m run"`).step(0) is some(step)
+    and step.name == "400m run"
+    and step.duration == 90s
+}
+
 test "keywords and a count's x can be in any case" {
   times = each("x", "X")
   per = each("per", "PER", "pEr")
