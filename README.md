@@ -76,7 +76,7 @@ The claims are in [repeats.stet](repeats.stet), [proved.stet](proved.stet) and [
 
 - **That the parser builds the tree that the text describes.** That includes finding each number, unit and name, and which steps are rests between rounds. Random routines are spelled in random ways ([tests/plan.tests](tests/plan.tests)), and compared with a model that writes them out ([tests/model.tests](tests/model.tests)). The rules about spelling also have examples ([tests/spelling.tests](tests/spelling.tests)).
 - **That a valid routine is accepted, and a malformed text is refused.** The proofs would allow a parser that refused everything. A second model checks routines of up to 2^63 - 1 steps, just inside and just outside the limits on durations, values and totals ([tests/limits.tests](tests/limits.tests)).
-- **That a `per` or a `between` does what it says, or is refused.** Random names are compared with the same names in quotes, and `between rounds` with a bare `between` in random repeats ([tests/keywords.tests](tests/keywords.tests)).
+- **Which uses of `per` and `between` are refused.** Random names are compared with the same names in quotes, and `between rounds` with a bare `between` in random repeats ([tests/keywords.tests](tests/keywords.tests)).
 - **An error's reason, offset, line and column.** Every reason has examples ([tests/errors.tests](tests/errors.tests)).
 - **Speed and memory.** The proof that a call ends doesn't say how soon. The tests search routines that are far too long to write out, and [a script](test/large_texts.stet) parses texts of several megabytes.
 

@@ -1,4 +1,4 @@
-// Checks that `per` and `between` do what they say, or else are refused.
+// Checks which uses of `per` and `between` are refused, and that the others keep their meaning.
 import repeats { Error, Step, parse }
 import ./errors { refusal }
 
