@@ -52,7 +52,7 @@ fn refuse_keywords(input: Scanner, word: Str, has_change: Bool) {
       fail error_at(input, offset, :per_in_name)
     }
 
-    if part.equals_no_case_ascii("between") and part.size < word.trim_chars(joins).size {
+    if part.equals_no_case_ascii("between") and part.size < word.size {
       fail error_at(input, offset, :joined_between)
     }
 

@@ -53,8 +53,10 @@ test "a between that's joined to another word of a name is refused" {
   expect parse("10s rest_Between") fails Error { line: 1, column: 10, .. }
 }
 
-// An underscore with nothing after it joins no other word.
-expect parse("10s rest between_").step(0)?.name == "rest between_"
+test "a between with an underscore after it is refused, though that joins no other word" {
+  ending = each("between_", "between_ rounds", "Between__")
+  expect parse("10s rest {ending}") fails Error { reason: :joined_between, line: 1, column: 10, .. }
+}
 
 test "a name can have between in quotes, or inside a word" {
   expect totals(`3x(1m on, 10s "rest between-rounds")`) == (6, 210s)
@@ -107,7 +109,8 @@ fn spell(name: [Piece]) -> Text {
 // Where the first word starts that the name can only have in quotes.
 fn hidden_keyword(name: [Piece], has_change: Bool) -> Int? {
   for index, piece in name {
-    is_joined = (index > 0 and piece.gap.joins) or name.get(index + 1)?.gap.joins == true
+    next_gap = name.get(index + 1)?.gap else Gap.space
+    is_joined = (index > 0 and piece.gap.joins) or next_gap.joins or next_gap == :trailing
     if (piece.word == :per and has_change) or (piece.word == :between and is_joined) {
       return spell(name[..=index]).size - piece.word.text.size
     }
