@@ -28,6 +28,11 @@ pub table Reason        | message: Str {
   per_in_name           | `write "per" before the name, as in 30s+5s per set on, or quote the name`
   round_is_further_out  | `this repeat isn't the round: write just "between", or move the rest out`
   joined_between        | `write "between" on its own, as in 10s rest between, or quote the name`
+  no_time               | "a timed repeat needs a time of more than zero"
+  rounds_take_no_time   | "these rounds never take any time, so the time would never be up"
+  round_does_not_fit    | "the first round takes longer than this time"
+  time_changes          | "a repeat's time can't change"
+  change_outside_time   | "a duration in a timed repeat can't change with a repeat outside that one"
 }
 
 // Why a text was refused, and where. `offset` counts bytes from 0, and `line` and `column` count

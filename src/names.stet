@@ -96,7 +96,7 @@ fn is_called_round(repeat_name: Str) -> Bool {
   repeat_name.equals_no_case_ascii("round") or repeat_name.equals_no_case_ascii("rounds")
 }
 
-fn eat_keyword(edit input: Scanner, keyword: Str) -> Bool {
+pub fn eat_keyword(edit input: Scanner, keyword: Str) -> Bool {
   is_at_keyword(input, keyword) and eat_word(edit input) is not none
 }
 

@@ -1,17 +1,21 @@
 // Parses a routine's text into its folded form.
 import scan { Scanner }
 import ./errors { Error, error_at, error_here }
-import ./names { eat_between, eat_per, read_name, read_repeat_name }
-import ./quantities { Amount, eat_round_count, eat_sign, read_duration, read_value }
+import ./names { eat_between, eat_keyword, eat_per, read_name, read_repeat_name }
+import ./quantities { Amount, eat_round_count, eat_sign, is_at_number, read_duration, read_value }
 import ./ramp { Ramp }
 import ./sequence { Action, Repeat, RoundCount, Sequence, max_nesting }
+import ./timed { TimeLimit }
 
 // A step, and the byte offset at which it's written.
 data WrittenStep { action: Action, offset: Size }
 
+// The rounds of each timed repeat that's been counted, by the byte offset at which it's written.
+type Counted = Map<Size, RoundCount>
+
 pub fn parse(text: Str) -> Sequence {
-  var input = scan.new(text), routine = Sequence.new([])
-  rests = read_items(edit input, edit routine, []) catch TooDeep(_) {
+  var input = scan.new(text), routine = Sequence.new([]), counted = Counted()
+  rests = read_items(edit input, edit routine, [], edit counted) catch TooDeep(_) {
     fail error_here(input, :too_deep)
   }
 
@@ -25,13 +29,18 @@ pub fn parse(text: Str) -> Sequence {
 
 // Adds items to `body`, apart from the rests between rounds that end them, which it returns.
 // `repeat_names` has the names of the repeats around them, outermost first.
-fn read_items(edit input: Scanner, edit body: Sequence, repeat_names: [Str]) -> List<WrittenStep> {
+fn read_items(
+  edit input: Scanner,
+  edit body: Sequence,
+  repeat_names: [Str],
+  edit counted: Counted,
+) -> List<WrittenStep> {
   max_depth max_nesting + 1
   claim input.remaining() <= old input.remaining()
 
   var rests = List<WrittenStep>()
   loop {
-    if read_item(edit input, edit body, repeat_names) is some(rest) {
+    if read_item(edit input, edit body, repeat_names, edit counted) is some(rest) {
       rests.push(rest)
     } else {
       refuse_rests(input, rests)
@@ -42,19 +51,36 @@ fn read_items(edit input: Scanner, edit body: Sequence, repeat_names: [Str]) -> 
 }
 
 // Adds one item to `body`, or returns it if it's a rest between rounds.
-fn read_item(edit input: Scanner, edit body: Sequence, repeat_names: [Str]) -> WrittenStep? {
+fn read_item(
+  edit input: Scanner,
+  edit body: Sequence,
+  repeat_names: [Str],
+  edit counted: Counted,
+) -> WrittenStep? {
   claim input.remaining() <= old input.remaining()
 
   next = input.skip_to_token()
   offset = input.offset()
   if next == '(' {
-    rests = read_group(edit input, edit body, repeat_names)
+    rests = read_group(edit input, edit body, repeat_names, edit counted)
     refuse_rests(input, rests)
   } else if eat_round_count(edit input) is some(rounds) {
-    repeat = read_repeat(edit input, rounds, body.round_counts, repeat_names)
+    repeat = read_repeat(
+      edit input,
+      rounds,
+      body.round_counts,
+      body.fixed_depth,
+      repeat_names,
+      edit counted,
+    )
+    body.add_repeat(repeat) catch reason { fail error_at(input, offset, reason) }
+  } else if eat_time_limit(edit input) is some(limit) {
+    rounds = count_rounds(edit input, limit, offset, body.round_counts, repeat_names, edit counted)
+    depth = body.round_counts.size
+    repeat = read_repeat(edit input, rounds, body.round_counts, depth, repeat_names, edit counted)
     body.add_repeat(repeat) catch reason { fail error_at(input, offset, reason) }
   } else {
-    step = WrittenStep { action: read_action(edit input, repeat_names), offset }
+    step = WrittenStep { action: read_action(edit input, repeat_names, body.fixed_depth), offset }
     if eat_between(edit input, repeat_names) { return step }
     add_step(input, edit body, step)
   }
@@ -63,30 +89,77 @@ fn read_item(edit input: Scanner, edit body: Sequence, repeat_names: [Str]) -> W
 }
 
 // Reads items as `read_items` does, but in brackets.
-fn read_group(edit input: Scanner, edit body: Sequence, repeat_names: [Str]) -> List<WrittenStep> {
+fn read_group(
+  edit input: Scanner,
+  edit body: Sequence,
+  repeat_names: [Str],
+  edit counted: Counted,
+) -> List<WrittenStep> {
   if not input.eat_token("(") { fail error_here(input, :expected_bracket) }
   bracket_offset = input.offset() - 1
-  rests = read_items(edit input, edit body, repeat_names)
+  rests = read_items(edit input, edit body, repeat_names, edit counted)
   if input.skip_to_token() is none { fail error_at(input, bracket_offset, :unclosed_bracket) }
   if not input.eat(")") { fail error_here(input, :expected_separator) }
   rests
 }
 
-// Reads what follows a count such as 3x. The brackets are required, since it's not clear how much
-// of "4x 30s on / 15s off" is repeated.
+// Consumes a phrase such as "within 8h", if one comes next.
+fn eat_time_limit(edit input: Scanner) -> TimeLimit? {
+  if is_at_number(edit input) { return none }
+  start = input.offset()
+  if not eat_keyword(edit input, "within") { return none }
+  time = read_duration(edit input)
+  if eat_sign(edit input) is not none { fail error_at(input, input.offset() - 1, :time_changes) }
+  if time == 0s { fail error_at(input, start, :no_time) }
+  TimeLimit { time }
+}
+
+// Counts the rounds of the timed repeat at `offset`, and leaves the input where it was. A step is
+// checked against the count as it's added, so this first reads the repeat as if it had one round.
+// That reads the repeats inside it too. Their counts are kept, or each level would double the work.
+fn count_rounds(
+  edit input: Scanner,
+  limit: TimeLimit,
+  offset: Size,
+  outer_counts: [Int],
+  outer_names: [Str],
+  edit counted: Counted,
+) -> RoundCount {
+  if counted.get(offset) is some(rounds) { return rounds }
+
+  start = copy input
+  name = read_repeat_name(edit input)
+  depth = outer_counts.size
+  var body = Sequence.new(outer_counts + [1], fixed_depth: depth)
+  rests = read_group(edit input, edit body, outer_names + [name], edit counted)
+  if body.is_empty() { refuse_rests(input, rests) }
+  input = start
+
+  rounds = limit.count_rounds(depth, body, rests.map(rest => rest.action.micros)) catch reason {
+    fail error_at(input, offset, reason)
+  }
+
+  counted[offset] = rounds
+  rounds
+}
+
+// Reads what follows a count such as 3x, or a time. The brackets are required, since it's not clear
+// how much of "4x 30s on / 15s off" is repeated.
 fn read_repeat(
   edit input: Scanner,
   rounds: RoundCount,
   outer_counts: [Int],
+  fixed_depth: Size,
   outer_names: [Str],
+  edit counted: Counted,
 ) -> Repeat {
   name = read_repeat_name(edit input)
-  var body = Sequence.new(outer_counts + [rounds])
-  rests = read_group(edit input, edit body, outer_names + [name])
+  var body = Sequence.new(outer_counts + [rounds], fixed_depth)
+  rests = read_group(edit input, edit body, outer_names + [name], edit counted)
   if body.is_empty() { refuse_rests(input, rests) }
 
   // With one round the rests never happen, so they can't be negative or too long.
-  var between = Sequence.new(outer_counts + [rounds - 1])
+  var between = Sequence.new(outer_counts + [rounds - 1], fixed_depth)
   if rounds > 1 {
     for rest in take rests { add_step(input, edit between, rest) }
   }
@@ -94,18 +167,25 @@ fn read_repeat(
   Repeat { name, rounds, body, between }
 }
 
-fn read_action(edit input: Scanner, repeat_names: [Str]) -> Action {
-  micros = read_ramp(edit input, repeat_names, (edit rest) => read_duration(edit rest).micros())
+fn read_action(edit input: Scanner, repeat_names: [Str], fixed_depth: Size) -> Action {
+  micros = read_ramp(
+    edit input,
+    repeat_names,
+    fixed_depth,
+    (edit rest) => read_duration(edit rest).micros(),
+  )
   name = read_name(edit input, has_change: not micros.changes.is_empty())
   if not input.eat_token("@") { return Action { name, micros, value: none } }
-  Action { name, micros, value: read_ramp(edit input, repeat_names, read_value) }
+  Action { name, micros, value: read_ramp(edit input, repeat_names, 0, read_value) }
 }
 
 // Reads an amount, and how it changes each round, as in 30s+5s-10s per set. The ramp's `changes`
-// are only empty if none is written, not even one of zero.
+// are only empty if none is written, not even one of zero. It can't change with the outermost
+// `fixed_depth` repeats.
 fn read_ramp(
   edit input: Scanner,
   repeat_names: [Str],
+  fixed_depth: Size,
   read_amount: fn(edit Scanner) -> Amount fails Error,
 ) -> Ramp {
   claim input.remaining() <= old input.remaining()
@@ -119,6 +199,7 @@ fn read_ramp(
     if repeat_names.is_empty() { fail error_at(input, sign_offset, :change_outside_repeat) }
     amount = read_amount(edit input)
     depth = eat_per(edit input, repeat_names) else (repeat_names.size - 1)
+    if depth < fixed_depth { fail error_at(input, sign_offset, :change_outside_time) }
     ramp.changes.grow_to(depth + 1, 0)
     if ramp.changes[depth] != 0 or zero_depths.has(depth) {
       fail error_at(input, sign_offset, :changes_twice)

@@ -17,7 +17,7 @@ pub fn Bounds.fit_in_int(self) -> Bool {
   Int.min_value() <= @lowest and @highest <= Int.max_value()
 }
 
-fn Ramp.change(self, depth: Int) -> i128 { @changes.get(depth) else 0 }
+pub fn Ramp.change(self, depth: Int) -> i128 { @changes.get(depth) else 0 }
 
 pub fn Ramp.at(self, levels: [Level]) -> i128 {
   proved require @fits_on_the_way_to(levels)
@@ -132,6 +132,18 @@ pub fn Ramp.bounds(self, round_counts: [Int]) -> Bounds? {
   }
 
   Bounds { lowest, highest }
+}
+
+// The first round of the repeat at `depth` in which the ramp falls below zero, or the largest Int
+// if there's none. `round_counts` has one round for that repeat, in which it isn't negative.
+pub fn Ramp.first_negative_round(self, depth: Size, round_counts: [Int]) -> Int {
+  change = @change(depth)
+  if change < 0 and @bounds(round_counts) is some(bounds) and bounds.lowest >= 0 {
+    last_good = bounds.lowest / change
+    if last_good >= 2 - Int.max_value() { return Int(2 - last_good) }
+  }
+
+  Int.max_value()
 }
 
 // Returns 0 + 1 + … + (count - 1).

@@ -27,6 +27,9 @@ pub data Extent { steps: Int = 0, micros: Ramp = Ramp {} }
 pub type Sequence {
   // How many rounds it runs in, for each repeat around it from the outermost in.
   pub readonly round_counts: List<Int>,
+  // How many of those repeats are outside the nearest timed one. Its durations can't change with
+  // them.
+  pub readonly fixed_depth: Size,
   items: List<Item> = [],
   // The extent of the items before each one, and then of them all.
   starts: List<Extent> = [Extent {}],
@@ -46,7 +49,9 @@ pub type Sequence {
     }
   }
 
-pub fn Sequence.new(take round_counts: List<Int>) -> Sequence { Sequence { round_counts } }
+pub fn Sequence.new(take round_counts: List<Int>, fixed_depth: Size = 0) -> Sequence {
+  Sequence { round_counts, fixed_depth }
+}
 
 pub fn Sequence.is_empty(self) -> Bool { @items.is_empty() }
 
@@ -54,6 +59,24 @@ pub fn Sequence.extent(self) -> read Extent {
   claim if @round_counts.is_empty() { result.measures(@written_out([]), []) }
 
   @starts[@items.size]
+}
+
+// The first round of the repeat at `depth` in which a step would be negative, or the largest Int if
+// there's none. The sequence was built for one round of that repeat.
+pub fn Sequence.first_negative_round(self, depth: Size) -> Int {
+  require @round_counts.size <= max_nesting
+  decreases max_nesting - @round_counts.size
+
+  var first = Int.max_value()
+  for item in @items {
+    first = min(first, match item {
+      :step(action) => action.micros.first_negative_round(depth, @round_counts)
+      :repeat(repeat) =>
+        min(repeat.body.first_negative_round(depth), repeat.between.first_negative_round(depth))
+    })
+  }
+
+  first
 }
 
 pub fn Sequence.add_step(edit self, take action: Action) fails Reason {
