@@ -7,7 +7,15 @@ pub type Target = position(Int) | micros(Int)
 // A point in a routine, as the steps and the time that come before it.
 pub data Offset { steps: Int = 0, micros: i128 = 0 }
 
-pub data Found { name: Text, micros: i128, value: i128?, levels: List<Level>, start: Offset }
+pub data Found {
+  name: Text,
+  micros: i128,
+  value: i128?,
+  levels: List<Level>,
+  start: Offset,
+  // For a rest between rounds, how many of its round's rests come before it.
+  earlier_rests: Int? = none,
+}
 
 fn Target.has_reached(self, offset: Offset) -> Bool {
   match self {
@@ -42,7 +50,7 @@ fn find_in_sequence(
   take levels: List<Level>,
 ) -> Found {
   require levels.size <= max_nesting
-  decreases 2 * (max_nesting - levels.size) + 1
+  decreases 3 * (max_nesting - levels.size) + 2
   spec lines = sequence.written_out(old levels)
   proved require sequence.can_search(levels, start) and target.is_in(lines, start)
   claim never panics except ["deep recursion"]
@@ -70,6 +78,7 @@ fn find_in_sequence(
       start: item_start,
     }
     :repeat(repeat) => find_in_repeat(repeat, target, item_start, levels)
+    :cut(cut) => find_in_cut(cut, target, item_start, levels)
   }
 }
 
@@ -80,7 +89,7 @@ fn find_in_repeat(
   take levels: List<Level>,
 ) -> Found {
   require levels.size < max_nesting
-  decreases 2 * (max_nesting - levels.size)
+  decreases 3 * (max_nesting - levels.size)
   spec lines = repeat.rounds_written_out(repeat.rounds, old levels)
   proved require repeat.can_search(levels, start) and target.is_in(lines, start)
   claim never panics except ["deep recursion"]
@@ -99,7 +108,9 @@ fn find_in_repeat(
   proof start_is_right(repeat.body, repeat.body.items.size, Rounds { levels })
   if target.has_reached(body_end) {
     proof found_in_part(lines, earlier + body, repeat.between.written_out(levels), start, body_end)
-    find_in_sequence(repeat.between, target, body_end, levels)
+    var rest = find_in_sequence(repeat.between, target, body_end, levels)
+    rest.earlier_rests = rest.start.steps - body_end.steps
+    rest
   } else {
     proof found_in_part(lines, earlier, body, start, round_start)
     find_in_sequence(repeat.body, target, round_start, levels)

@@ -78,7 +78,15 @@ fn read_item(
     rounds = count_rounds(edit input, limit, offset, body.round_counts, repeat_names, edit counted)
     depth = body.round_counts.size
     repeat = read_repeat(edit input, rounds, body.round_counts, depth, repeat_names, edit counted)
-    body.add_repeat(repeat) catch reason { fail error_at(input, offset, reason) }
+    {
+      if limit.needs_whole_rounds {
+        body.add_repeat(repeat)
+      } else {
+        body.add_cut_repeat(repeat, limit.time)
+      }
+    } catch reason {
+      fail error_at(input, offset, reason)
+    }
   } else {
     step = WrittenStep { action: read_action(edit input, repeat_names, body.fixed_depth), offset }
     if eat_between(edit input, repeat_names) { return step }
@@ -103,15 +111,16 @@ fn read_group(
   rests
 }
 
-// Consumes a phrase such as "within 8h", if one comes next.
+// Consumes a phrase such as "for 20m" or "within 8h", if one comes next.
 fn eat_time_limit(edit input: Scanner) -> TimeLimit? {
   if is_at_number(edit input) { return none }
   start = input.offset()
-  if not eat_keyword(edit input, "within") { return none }
+  needs_whole_rounds = eat_keyword(edit input, "within")
+  if not (needs_whole_rounds or eat_keyword(edit input, "for")) { return none }
   time = read_duration(edit input)
   if eat_sign(edit input) is not none { fail error_at(input, input.offset() - 1, :time_changes) }
   if time == 0s { fail error_at(input, start, :no_time) }
-  TimeLimit { time }
+  TimeLimit { time, needs_whole_rounds }
 }
 
 // Counts the rounds of the timed repeat at `offset`, and leaves the input where it was. A step is

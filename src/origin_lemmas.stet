@@ -69,6 +69,7 @@ spec fn Origin.index(self) -> Int {
     :step(index) => index
     :in_round(index, _, _) => index
     :between_rounds(index, _) => index
+    :cut(index) => index
   }
 }
 
@@ -119,6 +120,7 @@ proof fn only_its_item(sequence: Sequence, count: Int, levels: [Level], origin: 
       match sequence.items[index] {
         :step(action) => if origin is :step(_) { [action.line(levels)] } else { [] }
         :repeat(repeat) => lines_from(repeat.rounds_traced(index, repeat.rounds, levels), origin)
+        :cut(_) => if origin is :cut(_) { sequence.items[index].written_out(levels) } else { [] }
       }
     }
 

@@ -4,8 +4,13 @@ part of sequence
 
 // The way down to a step as it's written. Each first number is an index in a sequence's items. It
 // gives the round of each repeat that it goes into, but not the round that a rest follows. So a
-// rest keeps one origin while its repeat runs, and has another when that runs again.
-pub spec type Origin = step(Int) | in_round(Int, Int, Origin) | between_rounds(Int, Origin)
+// rest keeps one origin while its repeat runs, and has another when that runs again. The way stops
+// at a repeat that's cut short, so the steps in one aren't told apart.
+pub spec type Origin =
+  | step(Int)
+  | in_round(Int, Int, Origin)
+  | between_rounds(Int, Origin)
+  | cut(Int)
 
 pub spec data Traced { origin: Origin, line: Line }
 
@@ -19,6 +24,7 @@ spec fn items_traced(items: [Item], levels: [Level]) -> List<Traced> {
   items_traced(items[..index], levels) + match items[index] {
     :step(action) => [Traced { origin: :step(index), line: action.line(levels) }]
     :repeat(repeat) => repeat.rounds_traced(index, repeat.rounds, levels)
+    :cut(_) => items[index].written_out(levels).map(line => Traced { origin: :cut(index), line })
   }
 }
 

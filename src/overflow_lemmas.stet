@@ -152,6 +152,7 @@ proof fn item_fits(sequence: Sequence, index: Int, levels: [Level]) {
       if action.value is some(value) { ramp.subtotals_fit(value, levels, sequence.round_counts) }
     }
     :repeat(repeat) => parts_are_short(repeat, sequence.round_counts)
+    :cut(cut) => parts_are_short(cut.repeat, sequence.round_counts)
   }
 }
 

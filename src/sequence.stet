@@ -1,5 +1,5 @@
 // The folded form of a routine: a tree of repeats, which knows where each of its items starts.
-part lookup, written_out, origins, sequence_lemmas, overflow_lemmas, origin_lemmas
+part lookup, cut, written_out, origins, sequence_lemmas, overflow_lemmas, origin_lemmas
 
 import ./errors { Reason }
 import ./ramp { Bounds, Level, Ramp, Rounds, are_within, is_int }
@@ -19,7 +19,7 @@ pub data Action { name: Text, micros: Ramp, value: Ramp? }
 // `between` follows every round but the last, and may be empty.
 pub data Repeat { name: Text, rounds: RoundCount, body: Sequence, between: Sequence }
 
-type Item = step(Action) | repeat(Repeat)
+type Item = step(Action) | repeat(Repeat) | cut(Cut)
 
 // The steps and the time in a stretch of a routine, whichever rounds it runs in.
 pub data Extent { steps: Int = 0, micros: Ramp = Ramp {} }
@@ -73,6 +73,8 @@ pub fn Sequence.first_negative_round(self, depth: Size) -> Int {
       :step(action) => action.micros.first_negative_round(depth, @round_counts)
       :repeat(repeat) =>
         min(repeat.body.first_negative_round(depth), repeat.between.first_negative_round(depth))
+      // Its durations don't change with any repeat around it.
+      :cut(_) => Int.max_value()
     })
   }
 
@@ -89,6 +91,14 @@ pub fn Sequence.add_step(edit self, take action: Action) fails Reason {
 pub fn Sequence.add_repeat(edit self, take repeat: Repeat) fails Reason {
   require repeat.body.round_counts == @round_counts + [repeat.rounds]
   require repeat.between.round_counts == @round_counts + [repeat.rounds - 1]
+
+  extent = @extent_of(repeat)
+  @add(:repeat(repeat), extent)
+}
+
+// The extent of all of a repeat's rounds, if it's to go in this sequence.
+fn Sequence.extent_of(self, repeat: Repeat) -> Extent fails Reason {
+  proved require repeat.is_inside(@round_counts)
 
   // The parser has refused this already, but a lookup's use of the stack is proved from it.
   if @round_counts.size >= max_nesting { fail :too_deep }
@@ -112,7 +122,7 @@ pub fn Sequence.add_repeat(edit self, take repeat: Repeat) fails Reason {
     rounds_have_no_negative(repeat, repeat.rounds, around.levels, @round_counts)
   }
 
-  @add(:repeat(repeat), extent)
+  extent
 }
 
 fn Sequence.add(edit self, take item: Item, extent: Extent) fails Reason {

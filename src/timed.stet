@@ -3,8 +3,9 @@ import ./errors { Reason }
 import ./ramp { Ramp }
 import ./sequence { RoundCount, Sequence }
 
-// What stands in place of a count, as in "within 8h".
-pub data TimeLimit { time: Duration }
+// What stands in place of a count, as in "for 20m" or "within 8h". Only a `within` needs its
+// last round to be whole.
+pub data TimeLimit { time: Duration, needs_whole_rounds: Bool }
 
 // How long the parts of one round take. They only change with the repeat at `depth`.
 data Round { depth: Size, body: Ramp, rests: [Ramp], all_rests: Ramp }
@@ -17,7 +18,7 @@ pub fn TimeLimit.count_rounds(self, depth: Size, body: Sequence, rests: [Ramp]) 
   var all_rests = Ramp {}
   for rest in rests { all_rests = all_rests.plus(rest) else fail :too_long }
   round = Round { depth, body: body.extent().micros, rests, all_rests }
-  if round.body.first > @time.micros() { fail :round_does_not_fit }
+  if @needs_whole_rounds and round.body.first > @time.micros() { fail :round_does_not_fit }
 
   // A rest only happens if there's another round after it.
   var most = body.first_negative_round(depth)
@@ -53,7 +54,8 @@ fn TimeLimit.has_time_for(self, round: Round, number: Int) -> Bool? {
     clock = try clock.checked_add(try round.length(rest, number - 1))
   }
 
-  clock < time and (try clock.checked_add(try round.length(round.body, number))) <= time
+  if clock >= time { return false }
+  not @needs_whole_rounds or (try clock.checked_add(try round.length(round.body, number))) <= time
 }
 
 // How long a part takes in the first `count` rounds together.

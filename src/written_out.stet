@@ -18,7 +18,15 @@ spec fn Item.written_out(self, levels: [Level]) -> List<Line> {
   match self {
     :step(action) => [action.line(levels)]
     :repeat(repeat) => repeat.rounds_written_out(repeat.rounds, levels)
+    :cut(cut) => cut_short(cut.repeat.rounds_written_out(cut.repeat.rounds, levels), cut.end)
   }
+}
+
+// The first `end.steps` lines, with the last of them stopping at `end.micros`.
+spec fn cut_short(lines: [Line], end: Offset) -> List<Line> {
+  last = lines.get(end.steps - 1) else return []
+  earlier = lines[..end.steps - 1]
+  earlier + [Line { ..last, micros: end.micros - total_micros(earlier) }]
 }
 
 // Rounds 1 to `round`, each with the rest that follows it.
@@ -64,6 +72,7 @@ spec fn Item.belongs_in(self, round_counts: [Int]) -> Bool {
       true
     }
     :repeat(repeat) => repeat.is_inside(round_counts) and round_counts.size < max_nesting
+    :cut(cut) => cut.repeat.is_inside(round_counts) and round_counts.size < max_nesting
   }
 }
 

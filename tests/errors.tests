@@ -66,16 +66,17 @@ fn examples(reason: Reason) -> List<Text> {
       "1s é-^BETWEEN",
       "1x(1s a_^between_b between)",
     ]
-    :no_time => ["^within 0s(1s a)", "2x(1s a, ^Within 0m 0s lap(0s b))"]
+    :no_time => ["^for 0s(1s a)", "2x(1s a, ^Within 0m 0s lap(0s b))"]
     :rounds_take_no_time => [
-      "^within 1m(0s a)",
+      "^for 1m(0s a)",
+      "^for 1m(for 1s(0s a, 2s b between))",
       "1s a, ^within 1us(5x(0s+0s b), 0s c between)",
       "^within 1m(1x(0s a, 1s b between))",
     ]
     :round_does_not_fit => ["^within 20s(30s a)", "2x(1s a, ^within 1s(1s b, 1us c))"]
-    :time_changes => ["within 5m ^+ 1m(1s a)", "2x set(within 5m^-0s per set(1s a))"]
+    :time_changes => ["for 5m ^+ 1m(1s a)", "2x set(within 5m^-0s per set(1s a))"]
     :change_outside_time => [
-      "2x set(within 5m(1s ^+ 0s per set a))",
+      "2x set(for 5m(1s ^+ 0s per set a))",
       "2x set(within 1s(2x(0s+1s^-1s per set a)))",
       "within 1m set(within 1s(1s a, 1s^+1s per set b between))",
     ]

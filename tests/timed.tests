@@ -1,5 +1,6 @@
 // Examples of repeats that are set by the clock.
-import repeats { Error, Level, Routine, Step, parse }
+import repeats { Error, Level, Step, parse }
+import ./errors { refusal }
 
 fn totals(text: Str) -> (Int, Duration) {
   routine = parse(text)
@@ -53,7 +54,118 @@ test "the step that's blamed is the first to fall below zero" {
   }
 }
 
-expect parse("within 20s(30s on)") fails Error { line: 1, column: 1, .. }
+test "for cuts short the step that's running when its time is up" {
+  text = "5m warm up, for 11m(1m jog, 2m walk), 5m cool down"
+  expect totals(text) == (10, 21m)
+  expect parse(text).at(15m + 30s) is some(now)
+    and describe(now.step) == "60s walk, round 4 of 4"
+    and now.step_remaining == 30s
+    and now.routine_remaining == 5m + 30s
+}
+
+test "a for never ends on its own rest between rounds" {
+  text = "for 181s(1m on, 30s rest between)"
+  expect totals(text) == (5, 181s) and describe(last_step(text)) == "1s on, round 3 of 3"
+
+  shorter = "for {each("150s", "170s", "3m")}(1m on, 30s rest between)"
+  expect totals(shorter) == (3, 150s) and describe(last_step(shorter)) == "60s on, round 2 of 2"
+}
+
+test "a for never ends on the rest of a repeat inside it" {
+  sets = "set(4x(30s on, 10s off between), 1m rest between)"
+  expect totals("for 255s {sets}") == (11, 255s)
+  expect describe(last_step("for 255s {sets}")) == "5s on, set 2 of 2, round 2 of 4"
+
+  shorter = "for {each("245s", "250s")} {sets}"
+  expect totals(shorter) == (9, 240s)
+  expect describe(last_step(shorter)) == "30s on, set 2 of 2, round 1 of 4"
+}
+
+test "all of the rests at the end of a for are left out, and nothing else" {
+  time = each(11..=20)
+  text = "for {time}s(2x(10s on, 0s beep, 5s a between, 0s b between, 5s c between)), 1s next"
+  expect totals(text) == (3, 11s) and parse(text).step(1)?.name == "beep"
+  expect totals("for 1m(0s beep, 10s rest between)") == (11, 50s)
+}
+
+fn durations(text: Str) -> List<Duration?> {
+  routine = parse(text)
+  List.filled_by(routine.step_count, position => routine.step(position)?.duration)
+}
+
+test "a ladder climbs or falls until the time is up" {
+  expect durations("for 4m(30s+10s on @ 80+5)") == [30s, 40s, 50s, 60s, 60s]
+  expect last_step("for 4m(30s+10s on @ 80+5)").value == 100
+  expect durations("for 95s(30s-5s on)") == [30s, 25s, 20s, 15s, 5s]
+  expect parse("for 2m(30s-5s on)") fails Error { reason: :negative_duration, .. }
+  expect durations("for 2s(0s+1s on)") == [0s, 1s, 1s]
+}
+
+test "a timed repeat's time counts from its own start, each time that it runs" {
+  text = "3x set(for 100s(30s on @ 80+5 per set, 15s off), 1m rest between)"
+  expect totals(text) == (17, 7m) and last_step(text).value == 90
+  expect describe(last_step(text)) == "10s on, set 3 of 3, round 3 of 3"
+}
+
+test "a repeat that's cut short from further out reports the rounds that it would have had" {
+  text = "for 210s set(for 100s(30s on, 15s off), 1m rest between)"
+  expect totals(text) == (9, 210s)
+  expect describe(last_step(text)) == "5s on, set 2 of 2, round 2 of 3"
+}
+
+expect totals("for 1m(30s on, 0s beep)") == (3, 1m)
+
+test "a round of a for is only checked if it begins, and then all of it is" {
+  expect totals("for 7m(30s+5s off, 30s-5s on)") == (13, 7m)
+  expect parse("for 7m1s(30s+5s off, 30s-5s on)") fails Error { reason: :negative_duration, .. }
+  expect parse("for 1s(5x(30s-10s on))") fails Error { reason: :negative_duration, .. }
+  expect parse("for 1s(1s a, 2x(1s b @ {Int.max_value()}+1))") fails Error {
+    reason: :value_out_of_range,
+    ..,
+  }
+
+  expect parse("for 2s(1s a, {Int.max_value()}x(0s b))") fails Error { reason: :too_many_steps, .. }
+  expect parse("for 13000000d(10000000d a)") fails Error { reason: :too_long, offset: 0, .. }
+}
+
+test "what's cut off doesn't count toward the totals around it" {
+  expect totals("13000000d a, 1000x(for 1s(13000000d b))").0 == 1001
+
+  many = "{1 << 62}x(0s a)"
+  expect totals("{many}, for 1s(1s b, {many})") == ((1 << 62) + 1, 1s)
+  expect last_step("{many}, for 1s(2s b, {many})").duration == 1s
+}
+
+test "a negative rest can't win back time that's up" {
+  expect totals("for 190s(1m on, 10s-10s rest between)") == (5, 190s)
+  expect parse("for 191s(1m on, 10s-10s rest between)") fails Error { offset: 16, .. }
+
+  rests = "30s sit between, 0s-10s walk between"
+  expect totals("for 3m(1m on, {rests})") == (4, 150s)
+  expect parse("for 181s(1m on, {rests})") fails Error { reason: :negative_duration, .. }
+}
+
+test "a for of trillions of rounds is parsed at once" {
+  text = "for 1000d(3us on, 4us off)"
+  expect totals(text) == (24_685_714_285_715, 24_000h)
+
+  rounds = 12_342_857_142_858
+  expect last_step(text).name == "on" and last_step(text).duration == 1us
+  expect last_step(text).levels == [Level { name: "round", round: rounds, rounds }]
+  expect totals("for {1 << 60}us(1us on)").0 == 1 << 60
+}
+
+test "a time or a change that makes no sense is refused where it's written" {
+  (text, column) = each(
+    ("for 0s(30s on)", 1),
+    ("for 1m(0s beep)", 1),
+    ("within 20s(30s on)", 1),
+    ("3x(for 5m+1m(30s on))", 10),
+    ("3x set(for 5m(30s+5s per set on))", 18),
+  )
+
+  expect refusal(text) is some(error) and error.line == 1 and error.column == column
+}
 
 test "for and within are ordinary words in names" {
   expect totals("2x for(30s for time, 10s within reach)") == (4, 80s)
@@ -61,7 +173,7 @@ test "for and within are ordinary words in names" {
 }
 
 test "timed repeats go 64 deep, and are parsed at once" {
-  nested = "{"within 1000d(".repeat(64)}3us on{")".repeat(64)}"
+  nested = "{each("for 1000d(", "within 1000d(").repeat(64)}3us on{")".repeat(64)}"
   expect totals(nested) == (28_800_000_000_000, 24_000h)
   expect parse("({nested})") fails Error { reason: :too_deep, .. }
 }
