@@ -1,10 +1,14 @@
 // Compares the package with a model that writes every routine out in full. The model shares no code
 // with the package, and reaches it only through a routine's text.
 import random { Rng }
-import repeats { Error, Level, Routine }
-import ./plan { Amount, Block, Drill, Plan, is_hidden, pick, repeat_names, spell, step_names }
+import repeats { Level, Reason, Routine }
+import ./plan {
+  Amount, Block, Drill, Limit, Plan, is_hidden, pick, repeat_names, spell, step_names,
+}
 
-data Line { name: Text, micros: i128, value: i128?, levels: List<Level> }
+const longest = 1 << 60
+
+data Line { name: Text, micros: i128, value: i128?, levels: List<Level>, is_between: Bool }
 
 fn amount_in(amount: Amount, levels: [Level]) -> i128 {
   var total = i128(amount.first)
@@ -15,63 +19,169 @@ fn amount_in(amount: Amount, levels: [Level]) -> i128 {
   total
 }
 
-fn write_out(plans: [Plan], levels: [Level], edit lines: List<Line>) {
+// Adds the reasons to refuse these plans to `faults`, apart from those that show in the lines.
+fn write_out(plans: [Plan], levels: [Level], edit faults: Set<Reason>) -> List<Line> {
   is_last_round = levels.last() is some(level) and level.round == level.rounds
+  var lines = List<Line>()
   for plan in plans {
     match plan {
       :drill(drill) => if not (drill.is_between and is_last_round) {
-        value = drill.value.map(amount => amount_in(amount, levels))
         lines.push(Line {
           name: drill.name,
           micros: amount_in(drill.micros, levels),
-          value,
+          value: drill.value.map(amount => amount_in(amount, levels)),
           levels,
+          is_between: drill.is_between,
         })
       }
-      :group(inner) => write_out(inner, levels, edit lines)
-      :repeat(block) => for round in 1..=block.rounds {
-        level = Level { name: block.name, round, rounds: block.rounds }
-        write_out(block.plans, levels + [level], edit lines)
+      :group(inner) => lines += write_out(inner, levels, edit faults)
+      :repeat(block) => lines += match block.limit {
+        some(limit) => write_timed(block, limit, levels, edit faults)
+        none => write_rounds(block, block.rounds, levels, edit faults)
       }
     }
   }
+
+  lines
 }
 
-// `names` has the names of the repeats around the step, outermost first.
-fn draw_amount(edit rng: Rng, names: [Text], scale: Int) -> Amount {
+fn write_rounds(
+  block: Block,
+  rounds: Int,
+  levels: [Level],
+  edit faults: Set<Reason>,
+) -> List<Line> {
+  var lines = List<Line>()
+  for round in 1..=rounds {
+    level = Level { name: block.name, round, rounds }
+    lines += write_out(block.plans, levels + [level], edit faults)
+  }
+
+  lines
+}
+
+fn check_lines(lines: [Line], edit faults: Set<Reason>) {
+  if lines.any(line => line.micros < 0) { faults.add(:negative_duration) }
+  if lines.sum(line => max(line.micros, 0)) > longest { faults.add(:too_long) }
+}
+
+fn write_timed(
+  block: Block,
+  limit: Limit,
+  levels: [Level],
+  edit faults: Set<Reason>,
+) -> List<Line> {
+  rounds = count_rounds(block, limit, levels, edit faults)
+  counted = write_rounds(block, rounds, levels, edit faults)
+  check_lines(counted, edit faults)
+  if limit.is_within { return counted }
+
+  var lines = List<Line>(), left = i128(limit.micros)
+  for line in counted {
+    if left <= 0 { break }
+    lines.push(Line { ..line, micros: min(line.micros, left) })
+    left -= line.micros
+  }
+
+  while lines.last()?.is_between == true { _ = lines.pop() }
+  lines
+}
+
+// Runs one round after another against a clock, until the time is up or a negative step has run.
+fn count_rounds(block: Block, limit: Limit, levels: [Level], edit faults: Set<Reason>) -> Int {
+  var clock: i128 = 0, round = 1, has_fallen = false
+  loop {
+    var ignored = Set<Reason>()
+    level = Level { name: block.name, round, rounds: round + 1 }
+    lines = write_out(block.plans, levels + [level], edit ignored)
+    rests_start = lines.find_where(line => line.is_between and line.levels.size == levels.size + 1)
+    body = lines[..(rests_start else lines.size)]
+    clock += body.sum(line => line.micros)
+    if limit.is_within and clock > limit.micros {
+      if round == 1 { faults.add(:round_does_not_fit) }
+      return max(round - 1, 1)
+    }
+
+    if has_fallen or body.any(line => line.micros < 0) or clock >= limit.micros { return round }
+    for rest in lines[body.size..] {
+      clock += rest.micros
+      has_fallen = has_fallen or rest.micros < 0
+      if clock >= limit.micros { return round }
+    }
+
+    // A step that takes no time in two rounds has no change.
+    if round == 2 and clock == 0 and not has_fallen {
+      faults.add(:rounds_take_no_time)
+      return round
+    }
+
+    round += 1
+  }
+}
+
+// What a random routine is made from. Its durations are multiples of `scale` microseconds, and
+// `timed_share` of its repeats are timed.
+data Mix { scale: Int, timed_share: F64, depth: Int = 4 }
+
+// `names` has the names of the repeats around the step, outermost first. The amount doesn't change
+// with the first `fixed` of them.
+fn draw_amount(edit rng: Rng, names: [Text], fixed: Int, scale: Int) -> Amount {
   first = if rng.below(8) == 0 { 0 } else { rng.below(20) }
   changes = List.filled_by(names.size, depth => {
-    if is_hidden(names, depth) or rng.below(2) == 0 { 0 } else { (rng.below(7) - 2) * scale }
+    if depth < fixed or is_hidden(names, depth) or rng.below(2) == 0 { return 0 }
+    (rng.below(7) - 2) * scale
   })
 
   Amount { first: first * scale, changes }
 }
 
-fn draw_drill(edit rng: Rng, names: [Text], scale: Int, is_between: Bool) -> Plan {
+fn draw_drill(edit rng: Rng, names: [Text], fixed: Int, scale: Int, is_between: Bool) -> Plan {
   name = pick(edit rng, step_names)
-  micros = draw_amount(edit rng, names, scale)
-  value = if rng.below(3) == 0 { some(draw_amount(edit rng, names, -1)) } else { none }
+  micros = draw_amount(edit rng, names, fixed, scale)
+  value = if rng.below(3) == 0 { some(draw_amount(edit rng, names, 0, -1)) } else { none }
   :drill(Drill { name, micros, value, is_between })
 }
 
-fn draw_plans(edit rng: Rng, names: [Text], scale: Int) -> List<Plan> {
+// A time that's up at or near the end of one of the block's steps, or halfway through it.
+fn draw_limit(edit rng: Rng, block: Block, depth: Size) -> Limit {
+  var ignored = Set<Reason>()
+  levels = List.filled(depth, Level { name: "", round: 1, rounds: 1 })
+  lines = write_rounds(block, block.rounds + 1, levels, edit ignored)
+  last = rng.below(lines.size)
+  early = pick(edit rng, [0, 0, 1, -1, lines[last].micros / 2])
+  micros = lines[..=last].sum(line => line.micros) - early
+  Limit { is_within: rng.chance(0.3), micros: Int(max(1, min(micros, longest))) }
+}
+
+fn draw_plans(edit rng: Rng, names: [Text], fixed: Int, mix: Mix) -> List<Plan> {
   var plans = List<Plan>()
   for _ in 0..=rng.below(3) {
-    if names.size < 4 and rng.below(2) == 0 {
-      name = pick(edit rng, repeat_names)
-      inside = names + [name]
-      var inner = draw_plans(edit rng, inside, scale)
-      for _ in 0..rng.below(3) { inner.push(draw_drill(edit rng, inside, scale, true)) }
-      rounds = 1 + rng.below(if rng.below(10) == 0 { 30 } else { 4 })
-      plans.push(:repeat(Block { name, rounds, plans: inner }))
+    if names.size < mix.depth and rng.below(2) == 0 {
+      plans.push(:repeat(draw_block(edit rng, names, fixed, mix)))
     } else {
-      plans.push(draw_drill(edit rng, names, scale, false))
+      plans.push(draw_drill(edit rng, names, fixed, mix.scale, false))
     }
 
     if rng.below(8) == 0 { plans = [:group(plans)] }
   }
 
   plans
+}
+
+fn draw_block(edit rng: Rng, names: [Text], outer_fixed: Int, mix: Mix) -> Block {
+  name = pick(edit rng, repeat_names)
+  inside = names + [name]
+  is_timed = rng.chance(mix.timed_share)
+  fixed = if is_timed { names.size } else { outer_fixed }
+  var plans = draw_plans(edit rng, inside, fixed, mix)
+  for _ in 0..rng.below(3) {
+    plans.push(draw_drill(edit rng, inside, fixed, mix.scale, true))
+  }
+
+  rounds = 1 + rng.below(if rng.below(10) == 0 { 30 } else { 4 })
+  var block = Block { name, rounds, plans }
+  if is_timed { block.limit = draw_limit(edit rng, block, names.size) }
+  block
 }
 
 // Looks up each line by its position, and at its first, middle and last microsecond.
@@ -97,35 +207,27 @@ fn check_lookups(routine: Routine, lines: [Line]) {
   expect routine.step(lines.size) is none and routine.at(start) is none
 }
 
-type Outcome = accepted | negative | too_long
-
-// Checks a random routine whose durations are multiples of `scale` microseconds.
-fn check_routine(edit rng: Rng, scale: Int) -> Outcome {
-  plans = draw_plans(edit rng, [], scale)
+// Checks a routine, and returns the reasons to refuse it.
+fn check_plans(edit rng: Rng, plans: [Plan]) -> List<Reason> {
   text = spell(plans, edit rng)
-  var lines = List<Line>()
-  write_out(plans, [], edit lines)
+  var faults = Set<Reason>()
+  lines = write_out(plans, [], edit faults)
+  check_lines(lines, edit faults)
 
-  is_too_long = lines.sum(line => max(line.micros, 0)) > 1 << 60
-  if lines.any(line => line.micros < 0) {
-    if is_too_long {
-      // The spec doesn't say which of two faults is reported.
-      expect repeats.parse(text) fails Error { reason: :negative_duration | :too_long, .. }
-    } else {
-      expect repeats.parse(text) fails Error { reason: :negative_duration, .. }
-    }
-
-    return :negative
+  // The spec doesn't say which of several faults is reported.
+  routine = repeats.parse(text) catch error {
+    if not faults.has(error.reason) { panic("{text} was wrongly refused: {error}") }
+    return faults.keys()
   }
 
-  if is_too_long {
-    expect repeats.parse(text) fails Error { reason: :too_long, .. }
-    return :too_long
-  }
-
-  routine = repeats.parse(text) catch error { panic("{text} was refused: {error}") }
+  if not faults.is_empty() { panic("{text} was accepted despite {faults.keys()}") }
   check_lookups(routine, lines)
-  :accepted
+  []
+}
+
+fn check_routine(edit rng: Rng, scale: Int, timed_share: F64 = 0.0) -> List<Reason> {
+  plans = draw_plans(edit rng, [], 0, Mix { scale, timed_share })
+  check_plans(edit rng, plans)
 }
 
 test "a routine agrees with its written-out form" (seed: u32) {
@@ -135,8 +237,31 @@ test "a routine agrees with its written-out form" (seed: u32) {
   for scale in [1, 750_000, 1_000_003, 540_000_000, 1 << 52] { _ = check_routine(edit rng, scale) }
 }
 
+test "a routine with timed repeats agrees with its written-out form" (seed: u32) {
+  var rng = random.new(seed)
+  for scale in [1, 750_000, 1 << 52] { _ = check_routine(edit rng, scale, timed_share: 0.6) }
+}
+
 test "the random routines reach every outcome often" {
   var rng = random.new(1)
   outcomes = List.filled_by(1000, _ => check_routine(edit rng, 1 << 52))
-  for outcome in Outcome.all { expect outcomes.count(seen => seen == outcome) >= 100 }
+  expect outcomes.count(faults => faults.is_empty()) >= 100
+  expect outcomes.count(faults => faults.has(:negative_duration)) >= 100
+  expect outcomes.count(faults => faults == [:too_long]) >= 100
+}
+
+test "random timed repeats agree too, and are often accepted or refused for each reason alone" {
+  var rng = random.new(1)
+
+  // These are only two levels deep, so that many can be tried and few have several faults.
+  outcomes = List.filled_by(3000, _ => {
+    mix = Mix { scale: pick(edit rng, [0, 1, 1, 1, 1 << 54]), timed_share: 0.8, depth: 2 }
+    plans: List<Plan> = [:repeat(draw_block(edit rng, [], 0, mix))]
+    check_plans(edit rng, plans)
+  })
+
+  expect outcomes.count(faults => faults.is_empty()) >= 500
+
+  reasons: List<Reason> = [:negative_duration, :too_long, :rounds_take_no_time, :round_does_not_fit]
+  for reason in reasons { expect outcomes.count(faults => faults == [reason]) >= 25 }
 }

@@ -5,15 +5,21 @@ import random { Rng }
 // `changes` has one amount for each repeat around the step.
 pub data Amount { first: Int, changes: List<Int> }
 pub data Drill { name: Text, micros: Amount, value: Amount?, is_between: Bool }
-pub data Block { name: Text, rounds: Int, plans: List<Plan> }
+
+// A block that has a `limit` is written with that in place of its `rounds`.
+pub data Block { name: Text, rounds: Int, plans: List<Plan>, limit: Limit? = none }
+pub data Limit { is_within: Bool, micros: Int }
 pub type Plan = drill(Drill) | group(List<Plan>) | repeat(Block)
 
 // Few enough that nested repeats often share one. A repeat called "round" may be left unnamed.
 pub const repeat_names: List<Text> = [
-  "round", "round", "Rounds", "set", "Set", "per", "x", "mi-série",
+  "round", "round", "Rounds", "set", "Set", "per", "x", "mi-série", "for",
 ]
 
-const plain_names: List<Text> = ["on", "rest", "sit up", "x", "s", "push-ups", "休憩", "perch"]
+const plain_names: List<Text> = [
+  "on", "rest", "sit up", "x", "s", "push-ups", "休憩", "perch", "for time", "within",
+]
+
 const quoted_names: List<Text> = ["zone 2", "per set", "in between", " a\n b ", "2x(1s a @ 5), /"]
 pub const step_names: List<Text> = plain_names + quoted_names
 
@@ -45,7 +51,8 @@ pub fn spell(plans: [Plan], edit rng: Rng) -> Text {
   writer.text
 }
 
-type Writer { rng: Rng, text: Text = "" }
+// `fixed` counts the repeats outside the nearest timed one.
+type Writer { rng: Rng, text: Text = "", fixed: Int = 0 }
 
 // Writes a token, with or without whitespace before it.
 fn Writer.write(edit self, token: Str) {
@@ -68,13 +75,28 @@ fn Writer.write_plans(edit self, plans: [Plan], names: [Text]) {
       :drill(drill) => @write_drill(drill, names)
       :group(inner) => @write_in_brackets(inner, names)
       :repeat(block) => {
-        @write("{@zeros()}{block.rounds}")
-        @write(@one_of(["x", "X", "×"]))
-        if block.name != "round" or @rng.chance(0.2) { @write(block.name) }
+        name = if block.name != "round" or @rng.chance(0.2) { block.name } else { "" }
+        outer_fixed = @fixed
+        if block.limit is some(limit) {
+          @fixed = names.size
+          @write_limit(limit)
+          if not name.is_empty() { @write_apart(name) }
+        } else {
+          @write("{@zeros()}{block.rounds}")
+          @write(@one_of(["x", "X", "×"]))
+          @write(name)
+        }
+
         @write_in_brackets(block.plans, names + [block.name])
+        @fixed = outer_fixed
       }
     }
   }
+}
+
+fn Writer.write_limit(edit self, limit: Limit) {
+  @write(if limit.is_within { @one_of(["within", "WITHIN"]) } else { @one_of(["for", "For"]) })
+  @write_duration(limit.micros)
 }
 
 fn Writer.write_in_brackets(edit self, plans: [Plan], names: [Text]) {
@@ -104,14 +126,15 @@ fn Writer.write_drill(edit self, drill: Drill, names: [Text]) {
   }
 }
 
-// The changes go in any order, and one of zero is sometimes written too.
+// The changes go in any order, and one of zero is sometimes written too, if it's allowed.
 fn Writer.write_amount(edit self, amount: Amount, quantity: Quantity, names: [Text]) {
   @write_number(amount.first, quantity)
   var depths = List.filled_by(names.size, depth => depth)
   @rng.shuffle(edit depths)
   for depth in depths {
     change = amount.changes[depth]
-    if change == 0 and (is_hidden(names, depth) or @rng.chance(0.9)) { continue }
+    is_barred = is_hidden(names, depth) or (quantity == :duration and depth < @fixed)
+    if change == 0 and (is_barred or @rng.chance(0.9)) { continue }
 
     // A value's change may itself be negative, as in 80+-5 or 80--5.
     is_minus = match quantity {
