@@ -3,7 +3,9 @@
 import big { Integer }
 import random { Rng }
 import repeats { Level, Reason, Routine, Step }
-import ./plan { Amount, Block, Drill, Plan, is_hidden, pick, repeat_names, spell, step_names }
+import ./plan {
+  Amount, Block, Drill, Limit, Plan, is_hidden, pick, repeat_names, spell, step_names,
+}
 
 const most = Int.max_value()
 const longest = 1 << 60
@@ -92,9 +94,11 @@ fn int(number: Integer) -> Int {
   number.to_int() else panic("an accepted routine's numbers fit")
 }
 
+data Drawn { step: Step, is_between: Bool }
+
 // Picks one step in one of its rounds, and adds up the `earlier` steps. It's none for a rest in the
 // last round.
-fn draw_step(edit rng: Rng, plans: [Plan], spans: [Span], earlier: [Placed]) -> Step? {
+fn draw_step(edit rng: Rng, plans: [Plan], spans: [Span], earlier: [Placed]) -> Drawn? {
   index = rng.below(plans.size)
   before = earlier + steps_in(plans[..index], spans)
   match plans[index] {
@@ -108,7 +112,7 @@ fn draw_step(edit rng: Rng, plans: [Plan], spans: [Span], earlier: [Placed]) -> 
     :drill(drill) => {
       if steps_in([:drill(drill)], spans).is_empty() { return none }
       start = totals(before)
-      Step {
+      step = Step {
         name: drill.name,
         position: int(start.steps),
         start: int(start.micros) * 1us,
@@ -116,6 +120,8 @@ fn draw_step(edit rng: Rng, plans: [Plan], spans: [Span], earlier: [Placed]) -> 
         value: drill.value.map(value => int(lowest(value, spans))),
         levels: spans.map(span => Level { name: span.name, round: span.from, rounds: span.rounds }),
       }
+
+      Drawn { step, is_between: drill.is_between }
     }
   }
 }
@@ -196,7 +202,7 @@ fn check_lookups(edit rng: Rng, routine: Routine, plans: [Plan]) {
   expect routine.step_count == int(whole.steps) and routine.duration.micros() == int(whole.micros)
 
   for _ in 0..10 {
-    step = draw_step(edit rng, plans, [], []) else continue
+    step = draw_step(edit rng, plans, [], [])?.step else continue
     expect routine.step(step.position) == step
     if step.duration > 0s {
       expect routine.at(step.start)?.step == step
@@ -233,4 +239,46 @@ test "the huge routines are often accepted, and often refused for each reason al
 
   reasons: List<Reason> = [:negative_duration, :value_out_of_range, :too_many_steps, :too_long]
   for reason in reasons { expect outcomes.count(faults => faults == [reason]) >= 25 }
+}
+
+fn parse_timed(edit rng: Rng, block: Block, limit: Limit) -> Routine {
+  repeats.parse(spell([:repeat(Block { ..block, limit })], edit rng))
+}
+
+// Draws a huge repeat and one of its steps, and sets times that are up during that step and as its
+// round ends. Returns the number of that round, or 0 if the draw was of no use.
+fn check_timed(edit rng: Rng) -> Int {
+  some(:repeat(whole)) = draw_plans(edit rng, []).first() else return 0
+  if not faults_of(steps_in([:repeat(whole)], [])).is_empty() { return 0 }
+  drawn = draw_step(edit rng, [:repeat(whole)], [], []) else return 0
+  var step = drawn.step
+  if step.duration == 0s { return 0 }
+
+  rounds = step.levels[0].round
+  step.levels[0].rounds = rounds
+  step.duration = pick(edit rng, [1us, step.duration])
+  end = step.start + step.duration
+  cut = parse_timed(edit rng, whole, Limit { is_within: false, micros: end.micros() })
+  if drawn.is_between {
+    expect cut.step_count == step.position and cut.duration == step.start
+    return rounds
+  }
+
+  expect cut.step_count == step.position + 1 and cut.duration == end
+  expect cut.step(step.position) == step and cut.at(end - 1us)?.step == step
+
+  counted: List<Plan> = [:repeat(Block { ..whole, rounds })]
+  micros = int(totals(steps_in(counted, [])).micros)
+  check_lookups(edit rng, parse_timed(edit rng, whole, Limit { is_within: true, micros }), counted)
+  rounds
+}
+
+test "a huge timed repeat stops just where its time is up" (seed: u32) {
+  var rng = random.new(seed)
+  for _ in 0..30 { _ = check_timed(edit rng) }
+}
+
+test "the huge timed repeats often have too many rounds to write out" {
+  var rng = random.new(1)
+  expect List.filled_by(10_000, _ => check_timed(edit rng)).count(rounds => rounds > 1 << 20) >= 25
 }

@@ -5,6 +5,9 @@ import repeats
 const sample =
   `5m "zone 2" , 3x set( 4x ( 1m 30.5s + 5s - 1s per set on @ 80 + 5 / 0s é ) , 2m rest between )`
 
+const timed_sample =
+  `2x set( within 9m lap( for 100s ( 30s - 1s on @ 8 + 1 per set , 5s é between ) , 1s + 1s b ) )`
+
 const pieces: List<Text> = [
   "",
   "(",
@@ -22,6 +25,9 @@ const pieces: List<Text> = [
   "\u{0}",
   "per",
   "between",
+  "for",
+  "within",
+  "1us",
   "0",
   "0s",
   "1x",
@@ -35,8 +41,9 @@ const pieces: List<Text> = [
 
 test "a damaged routine is refused at a place in its text, or can be searched" (seed: u32) {
   var rng = random.new(seed)
+  original = each(sample, timed_sample)
   for _ in 0..100 {
-    var words = sample.words().list()
+    var words = original.words().list()
     for _ in 0..=rng.below(3) {
       words[rng.below(words.size)] = pieces[rng.below(pieces.size)]
     }
