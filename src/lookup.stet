@@ -56,6 +56,7 @@ fn find_in_sequence(
   claim never panics except ["deep recursion"]
   claim result.answers(target) and result.is_in(lines, start)
   claim if result.value is some(value) { is_int(value) }
+  claim result.has_rests_after(start)
 
   index = sequence.items_before(target, start, levels)
   proof start_fits(sequence, index, levels)
@@ -95,6 +96,7 @@ fn find_in_repeat(
   claim never panics except ["deep recursion"]
   claim result.answers(target) and result.is_in(lines, start)
   claim if result.value is some(value) { is_int(value) }
+  claim result.has_rests_after(start)
 
   done = repeat.rounds_before(target, start, levels)
   proof round_is_shorter(repeat, done + 1, levels, repeat.body.round_counts[..levels.size])
@@ -232,4 +234,9 @@ pub spec fn Found.is_in(self, lines: [Line], start: Offset) -> Bool {
     and @micros == line.micros
     and @value == line.value
     and @levels == line.levels
+}
+
+// Whether the rests that it counts before it all come after `start`.
+spec fn Found.has_rests_after(self, start: Offset) -> Bool {
+  0 <= (@earlier_rests else 0) <= @start.steps - start.steps
 }

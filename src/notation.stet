@@ -162,6 +162,8 @@ fn read_repeat(
   outer_names: [Str],
   edit counted: Counted,
 ) -> Repeat {
+  require fixed_depth <= outer_counts.size
+
   name = read_repeat_name(edit input)
   var body = Sequence.new(outer_counts + [rounds], fixed_depth)
   rests = read_group(edit input, edit body, outer_names + [name], edit counted)

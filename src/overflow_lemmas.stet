@@ -130,6 +130,13 @@ proof fn item_fits(sequence: Sequence, index: Int, levels: [Level]) {
     repeat.is_inside(sequence.round_counts) and repeat.body.is_short() and repeat.between.is_short()
   }
 
+  claim if item is :cut(cut) {
+    cut.repeat.is_inside(sequence.round_counts)
+      and cut.repeat.body.is_short()
+      and cut.repeat.between.is_short()
+      and cut.end.can_cut(cut.repeat.rounds_written_out(cut.repeat.rounds, levels))
+  }
+
   claim sequence.starts[index].steps + item.written_out(levels).size
     <= sequence.written_out(levels).size
   claim sequence.starts[index].micros.value_in(levels) + total_micros(item.written_out(levels))
@@ -152,7 +159,12 @@ proof fn item_fits(sequence: Sequence, index: Int, levels: [Level]) {
       if action.value is some(value) { ramp.subtotals_fit(value, levels, sequence.round_counts) }
     }
     :repeat(repeat) => parts_are_short(repeat, sequence.round_counts)
-    :cut(cut) => parts_are_short(cut.repeat, sequence.round_counts)
+    :cut(cut) => {
+      parts_are_short(cut.repeat, sequence.round_counts)
+      prove cut.end.can_cut(
+        cut.repeat.rounds_written_out(cut.repeat.rounds, Rounds { levels }.levels)
+      )
+    }
   }
 }
 

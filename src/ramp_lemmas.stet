@@ -94,3 +94,19 @@ proof fn total_is_bounded(ramp: Ramp, levels: [Level], count: Int) {
 
   if count > 1 { total_is_bounded(ramp, levels, count - 1) }
 }
+
+// A round only matters to a ramp that changes with its repeat.
+pub proof fn values_agree(ramp: Ramp, a: [Level], b: [Level]) {
+  require a.size == b.size
+  require every i in 0..a.size { ramp.change_at(i) == 0 or a[i].round == b[i].round }
+  claim ramp.value_in(a) == ramp.value_in(b)
+
+  if a.size > 0 { values_agree(ramp, a[..a.size - 1], b[..b.size - 1]) }
+}
+
+pub proof fn value_is_first(ramp: Ramp, levels: [Level]) {
+  require every i in 0..levels.size { ramp.change_at(i) == 0 or levels[i].round == 1 }
+  claim ramp.value_in(levels) == ramp.first
+
+  if levels.size > 0 { value_is_first(ramp, levels[..levels.size - 1]) }
+}

@@ -1,5 +1,5 @@
 // The folded form of a routine: a tree of repeats, which knows where each of its items starts.
-part lookup, cut, written_out, origins, sequence_lemmas, overflow_lemmas, origin_lemmas
+part lookup, cut, written_out, origins, sequence_lemmas, overflow_lemmas, origin_lemmas, cut_lemmas
 
 import ./errors { Reason }
 import ./ramp { Bounds, Level, Ramp, Rounds, are_within, is_int }
@@ -38,6 +38,8 @@ pub type Sequence {
   // Its first run fits in a Duration, so a total that's too long is refused as an item is added.
   claim @starts[@items.size].micros.first <= longest_micros
   claim every item in @items { item.belongs_in(@round_counts) }
+  claim @fixed_depth <= @round_counts.size
+  claim every item in @items { item.is_fixed(@fixed_depth) }
   // `starts` is right, whichever rounds the sequence runs in.
   claim every around: Rounds {
     if around.levels.size == @round_counts.size { are_measured(@items, @starts, around.levels) }
@@ -50,6 +52,8 @@ pub type Sequence {
   }
 
 pub fn Sequence.new(take round_counts: List<Int>, fixed_depth: Size = 0) -> Sequence {
+  require fixed_depth <= round_counts.size
+
   Sequence { round_counts, fixed_depth }
 }
 
@@ -64,8 +68,7 @@ pub fn Sequence.extent(self) -> read Extent {
 // The first round of the repeat at `depth` in which a step would be negative, or the largest Int if
 // there's none. The sequence was built for one round of that repeat.
 pub fn Sequence.first_negative_round(self, depth: Size) -> Int {
-  require @round_counts.size <= max_nesting
-  decreases max_nesting - @round_counts.size
+  max_depth max_nesting
 
   var first = Int.max_value()
   for item in @items {
@@ -82,6 +85,11 @@ pub fn Sequence.first_negative_round(self, depth: Size) -> Int {
 }
 
 pub fn Sequence.add_step(edit self, take action: Action) fails Reason {
+  // The parser has refused this already, but where a `for` ends is proved from it.
+  if action.micros.changes.first_items(@fixed_depth).any(change => change != 0) {
+    fail :change_outside_time
+  }
+
   if @bounds_of(action.micros).lowest < 0 { fail :negative_duration }
   if action.value is some(value) and not @bounds_of(value).fit_in_int() { fail :value_out_of_range }
   extent = Extent { steps: 1, micros: action.micros }
@@ -91,14 +99,29 @@ pub fn Sequence.add_step(edit self, take action: Action) fails Reason {
 pub fn Sequence.add_repeat(edit self, take repeat: Repeat) fails Reason {
   require repeat.body.round_counts == @round_counts + [repeat.rounds]
   require repeat.between.round_counts == @round_counts + [repeat.rounds - 1]
+  require repeat.body.fixed_depth >= @fixed_depth and repeat.between.fixed_depth >= @fixed_depth
 
   extent = @extent_of(repeat)
+  prove every around: Rounds {
+    if are_within(around.levels, @round_counts) {
+      has_no_negative(repeat.rounds_written_out(repeat.rounds, around.levels))
+    }
+  } by {
+    rounds_have_no_negative(repeat, repeat.rounds, around.levels, @round_counts)
+  }
+
   @add(:repeat(repeat), extent)
 }
 
 // The extent of all of a repeat's rounds, if it's to go in this sequence.
 fn Sequence.extent_of(self, repeat: Repeat) -> Extent fails Reason {
   proved require repeat.is_inside(@round_counts)
+  claim if succeeds { @round_counts.size < max_nesting }
+  claim every around: Rounds {
+    if succeeds and around.levels.size == @round_counts.size {
+      result.measures(repeat.rounds_written_out(repeat.rounds, around.levels), around.levels)
+    }
+  }
 
   // The parser has refused this already, but a lookup's use of the stack is proved from it.
   if @round_counts.size >= max_nesting { fail :too_deep }
@@ -114,19 +137,11 @@ fn Sequence.extent_of(self, repeat: Repeat) -> Extent fails Reason {
     rounds_add_up(repeat, repeat.rounds, around.levels)
   }
 
-  prove every around: Rounds {
-    if are_within(around.levels, @round_counts) {
-      has_no_negative(repeat.rounds_written_out(repeat.rounds, around.levels))
-    }
-  } by {
-    rounds_have_no_negative(repeat, repeat.rounds, around.levels, @round_counts)
-  }
-
   extent
 }
 
 fn Sequence.add(edit self, take item: Item, extent: Extent) fails Reason {
-  proved require item.belongs_in(@round_counts)
+  proved require item.belongs_in(@round_counts) and item.is_fixed(@fixed_depth)
   proved require every around: Rounds {
     if around.levels.size == @round_counts.size {
       extent.measures(item.written_out(around.levels), around.levels)

@@ -20,8 +20,7 @@ pub fn TimeLimit.count_rounds(self, depth: Size, body: Sequence, rests: [Ramp]) 
   round = Round { depth, body: body.extent().micros, rests, all_rests }
   if @needs_whole_rounds and round.body.first > @time.micros() { fail :round_does_not_fit }
 
-  // A rest only happens if there's another round after it.
-  var most = body.first_negative_round(depth)
+  var most = body.first_negative_round(depth) catch TooDeep(_) { fail :too_deep }
   for rest in rests { most = min(most, first_negative_count(rest, depth)) }
 
   // Up to there, each round starts and ends no sooner than the one before.
@@ -36,6 +35,7 @@ pub fn TimeLimit.count_rounds(self, depth: Size, body: Sequence, rests: [Ramp]) 
   low
 }
 
+// A rest only happens if there's another round after it.
 fn first_negative_count(rest: Ramp, depth: Size) -> Int {
   rest.first_negative_round(depth, []).checked_add(1) else Int.max_value()
 }
