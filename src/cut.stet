@@ -84,13 +84,9 @@ fn Repeat.end_by(self, time: Int, levels: [Level]) -> Offset {
   claim result.can_cut(lines) and result.micros <= time
 
   last = find_in_repeat(self, :micros(time - 1), Offset {}, levels)
-  proof step_ends_in_turn(lines, last.start.steps)
   earlier_rests = last.earlier_rests
     else return Offset { steps: last.start.steps + 1, micros: time }
-  end = find_in_repeat(self, :position(last.start.steps - earlier_rests), Offset {}, levels).start
-  proof prefix_is_shorter(lines[..end.steps], lines[..last.start.steps])
-  proof prefix_is_shorter(lines[..max(end.steps - 1, 0)], lines[..end.steps])
-  end
+  find_in_repeat(self, :position(last.start.steps - earlier_rests), Offset {}, levels).start
 }
 
 // The part that's cut off might not fit after `start`, so this searches from zero.

@@ -45,25 +45,9 @@ proof fn rounds_keep_time(repeat: Repeat, round: Int, depth: Int, a: [Level], b:
   }
 }
 
-proof fn totals_agree(a: [Line], b: [Line], count: Int) {
-  require durations(a) == durations(b) and 0 <= count <= a.size
-  claim a.size == b.size and total_micros(a[..count]) == total_micros(b[..count])
-
-  if count > 0 {
-    totals_agree(a, b, count - 1)
-    prove durations(a)[count - 1] == durations(b)[count - 1]
-  }
-}
-
 proof fn cuts_agree(a: [Line], b: [Line], end: Offset) {
   require durations(a) == durations(b)
   claim durations(cut_short(a, end)) == durations(cut_short(b, end))
-
-  if 1 <= end.steps <= a.size {
-    totals_agree(a, b, end.steps - 1)
-    prove durations(a[..end.steps - 1]) == durations(a)[..end.steps - 1]
-    prove durations(b[..end.steps - 1]) == durations(b)[..end.steps - 1]
-  }
 }
 
 // A timed repeat takes as long, and can be cut at the same place, in any rounds around it.
@@ -76,19 +60,6 @@ proof fn repeat_keeps_time(repeat: Repeat, a: [Level], b: [Level], end: Offset) 
   claim if end.can_cut(lines) { end.can_cut(others) }
 
   rounds_keep_time(repeat, repeat.rounds, a.size, a, b)
-  totals_agree(lines, others, lines.size)
-  if end.can_cut(lines) {
-    totals_agree(lines, others, end.steps)
-    totals_agree(lines, others, max(end.steps - 1, 0))
-    prove every i in 0..others.size { others[i].micros >= 0 } by {
-      prove durations(lines)[i] == durations(others)[i]
-    }
-  }
-}
-
-proof fn step_ends_in_turn(lines: [Line], index: Int) {
-  require 0 <= index < lines.size
-  claim total_micros(lines[..index + 1]) == total_micros(lines[..index]) + lines[index].micros
 }
 
 proof fn cut_is_measured(lines: [Line], end: Offset) {
@@ -97,9 +68,6 @@ proof fn cut_is_measured(lines: [Line], end: Offset) {
   spec kept = cut_short(lines, end)
   claim kept.size == end.steps and total_micros(kept) == end.micros and has_no_negative(kept)
   claim 0 <= end.micros <= total_micros(lines)
-
-  prefix_is_shorter(lines[..end.steps], lines)
-  prefix_is_shorter(lines[..max(end.steps - 1, 0)], lines)
 }
 
 // A line that comes before the end, or starts before it, keeps its start and all but its duration.
@@ -114,15 +82,4 @@ proof fn step_is_kept(lines: [Line], end: Offset, index: Int) {
   claim index < end.steps and kept.size == end.steps and 0 <= start <= end.micros
   claim total_micros(kept[..index]) == start
   claim kept[index] == Line { ..lines[index], micros: min(lines[index].micros, end.micros - start) }
-
-  step_ends_in_turn(lines, index)
-  prefix_is_shorter(lines[..index], lines)
-  if index >= end.steps {
-    prefix_is_shorter(lines[..end.steps], lines[..index])
-  } else {
-    prove kept[..index] == lines[..index]
-    if index < end.steps - 1 {
-      prefix_is_shorter(lines[..index + 1], lines[..end.steps - 1])
-    }
-  }
 }

@@ -38,7 +38,6 @@ proof fn stretch_is_smaller(sequence: Sequence, count: Int, levels: [Level]) {
   claim 0 <= start.micros.value_in(levels) <= sequence.length().value_in(levels)
   claim sequence.length().value_in(levels) == total_micros(sequence.written_out(levels))
 
-  start_is_right(sequence, count, Rounds { levels })
   prefix_is_shorter(
     items_written_out(sequence.items[..count], levels),
     sequence.written_out(levels),
@@ -105,7 +104,6 @@ proof fn item_is_shorter(sequence: Sequence, index: Int, levels: [Level]) {
   claim sequence.starts[index].micros.value_in(levels) + total_micros(lines)
     <= total_micros(sequence.written_out(levels))
 
-  prove has_no_negative(items_written_out(sequence.items, Rounds { levels }.levels))
   start_is_right(sequence, index, Rounds { levels })
   start_is_right(sequence, index + 1, Rounds { levels })
   stretch_is_smaller(sequence, index + 1, levels)
@@ -159,12 +157,7 @@ proof fn item_fits(sequence: Sequence, index: Int, levels: [Level]) {
       if action.value is some(value) { ramp.subtotals_fit(value, levels, sequence.round_counts) }
     }
     :repeat(repeat) => parts_are_short(repeat, sequence.round_counts)
-    :cut(cut) => {
-      parts_are_short(cut.repeat, sequence.round_counts)
-      prove cut.end.can_cut(
-        cut.repeat.rounds_written_out(cut.repeat.rounds, Rounds { levels }.levels)
-      )
-    }
+    :cut(cut) => parts_are_short(cut.repeat, sequence.round_counts)
   }
 }
 
