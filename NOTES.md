@@ -1,5 +1,8 @@
 # Notes
 
+## Open questions
+- **Should the part of a `for` that's cut off count toward the totals around it?** For now it only has to fit by itself, so `1000x(for 1s(13000000d on))` is accepted and lasts 1000s, though it would be too long with `1x` in place of `for 1s`.
+
 ## Rules that must always hold
 1. The step that I look up, by position or by time, is the one that I'd find by writing the whole routine out, with the same round numbers.
 2. At every moment of a routine exactly one step is running, and the time remaining counts down to its end.
@@ -26,6 +29,7 @@
 - A timed repeat is refused at its `for` or `within` if its time is zero, if its rounds never take any time, or if it's a `within` whose first round doesn't fit. Rests count as time, so `for 1m(0s beep, 10s rest between)` is accepted.
 - A change in a repeat's time is refused at its sign, even if it's zero. So is a change in a step's duration that's `per` a repeat outside a timed one that the step is in.
 - A timed repeat is checked as the counted one with as many rounds would be, including the part that's cut off. But only what really runs counts toward the totals of what's around it.
+- A timed repeat's first round is always checked, so a `within` whose first round both has a fault and doesn't fit is refused for that fault.
 - A falling ladder is refused for a step in the first round that has a negative one, if that round begins. To see whether a round fits in a `within`, its steps are added up as they stand, even a negative one.
 - Once the time is up, a negative rest can't win any back, so `for 190s(1m on, 10s-10s rest between)` has 3 rounds and is accepted.
 - Each duration and change as it's written has to fit in a Duration, and each number after an `@` has to be less than 2^64 in size, even one that never takes effect.

@@ -30,6 +30,8 @@ fn main() {
 | `5m "zone 2"` | A name with digits, punctuation or the word `between`, as in `in-between`. The word `per` needs quotes too if the step's duration has a change. A name in quotes is always just a name. |
 | `30s on / 15s off, 1m walk` | One thing after another. `/` and `,` both mean "then". Only `between` marks a rest between rounds. |
 | `4x(30s on / 15s off)` | A repeat, with `x` or `×`. Brackets with no count only group. |
+| `for 20m(1m jog, 90s walk)` | A timed repeat, which runs rounds until its time is up, and cuts short the step that's running then. |
+| `within 8h cycle(50m hot, 25m cold)` | A timed repeat that runs as many whole rounds as fit. |
 | `3x set(1m plank)` | A repeat with a name of one word. Otherwise its name is `round`. |
 | `3x(1m plank, 20s rest between)` | A rest after every round but the last. Such steps go last in their repeat, and count as part of the round before them. `between` always means the nearest repeat. So does `between rounds`, but it's refused if that repeat isn't called round and one further out is. |
 | `5x(30s+5s on / 30s-5s off)` | Durations that climb or fall each round of the nearest repeat: 30s, 35s, 40s and so on. |
@@ -38,7 +40,18 @@ fn main() {
 
 **`m` always means minutes, and never metres, so `400m run` lasts 400 minutes.** Put a distance in a quoted name, as in `90s "400m run"`. A term can be larger than the unit before it, as in `1m90s`.
 
-Durations and values can climb or fall, but a repeat's number of rounds can't.
+Durations and values can climb or fall, but a repeat's number of rounds can't, and nor can its time.
+
+### Timed repeats
+
+`for` or `within`, in any case, and then a duration, stand in place of a count and its `x`. Either kind of repeat may hold either. The time counts from the repeat's own start, each time that it runs, and includes its rests. What follows starts as soon as its last step ends.
+
+- **`for`** cuts short the step that's running when the time is up, at whatever depth. That step keeps its name and value, and its duration is the time that it really runs. No step starts after that, not even one of `0s`. A `for` never ends on a rest between rounds, its own or an inner repeat's. It leaves those out and ends early, so `for 3m(1m on, 30s rest between)` lasts 150s.
+- **`within`** runs a round if it starts before the time is up and ends no later, not counting the rests after it. The first round that doesn't fit ends the repeat.
+
+In a lookup, `rounds` is the number that begin. A repeat that's cut short by one further out still reports the number that it would have had.
+
+A timed repeat is refused if its time is zero, if its rounds never take any time, or if it's a `within` whose first round doesn't fit. A duration inside it can't change `per` a repeat outside it, though a value can. It's also refused for whatever a counted repeat with as many rounds would be, even in the part that's cut off. So `for 95s(30s-5s on)` is accepted, but `for 2m(30s-5s on)` reaches a negative step.
 
 ## The calls
 
@@ -55,26 +68,29 @@ A routine is refused if a duration would fall below zero in any round, or isn't 
 
 A lookup does a binary search at each level. It took about 0.1 µs for the routine at the top of this page, and under 1 µs for three levels with 10^18 steps.
 
-Memory grows with the text, and not with the rounds. A list of short steps took about 50 bytes for each byte of text, and repeats nested 64 deep took about 500, or 2.7 GB for 5 MB. `parse` sets no limit, so limit the size of text that you don't trust.
+Memory grows with the text, and not with the rounds. A list of short steps took about 50 bytes for each byte of text, and repeats nested 64 deep took about 500, or 2.7 GB for 5 MB. A timed repeat's rounds are found by a binary search, in about 3 µs. Its text is read once more for each timed repeat around it, so those nested 64 deep took up to about 30 µs for each byte. `parse` sets no limit, so limit the size of text that you don't trust.
 
 ## What's proved
 
 **For any text,** `parse` ends and doesn't panic. The same goes for a lookup, at any position or time. That covers every overflow and index, and the recursion has a proved depth. It assumes that memory doesn't run out, and that your program has left enough stack for 64 levels.
 
-**For every routine that `parse` returns,** these hold. "Written out" is defined in [src/written_out.stet](src/written_out.stet), on the tree that the parser builds.
+**For every routine that `parse` returns,** these hold. "Written out" is defined in [src/written_out.stet](src/written_out.stet), on the tree that the parser builds. That tree says how many rounds each timed repeat has, and where a `for` is cut short.
 
 - The totals are exactly those of the routine written out, and none of its steps has a negative duration.
 - `step` and `at` give a step exactly when the position or time is inside the routine. It's the written-out step, with the same name, start, duration, value and rounds, and both times remaining are exact.
 - Steps follow each other with no gap or overlap, and `at` gives each one for as long as it lasts.
-- Each time that a repeat runs, each of its rests between rounds occurs exactly one time fewer than the rounds. `step` gives it once in each round but the last. A rest is picked out by its place in the tree ([src/origins.stet](src/origins.stet)), so other steps may share its name.
+- Each time that a repeat runs, each of its rests between rounds occurs exactly one time fewer than the rounds. `step` gives it once in each round but the last. A rest is picked out by its place in the tree ([src/origins.stet](src/origins.stet)), so other steps may share its name. This leaves out the rests in a `for`, at any depth.
+
+**A `for` never runs past the time that the parser gives it,** in any round of the repeats around it.
 
 **For one term of a duration,** such as `1.5h`, the sums are exact, given its digits and its unit. They only refuse it if it isn't a whole number of microseconds, or makes the duration too long. That the parser puts each term through those sums, and keeps their answer, is only tested.
 
-The claims are in [repeats.stet](repeats.stet), [proved.stet](proved.stet) and [src/quantities.stet](src/quantities.stet).
+The claims are in [repeats.stet](repeats.stet), [proved.stet](proved.stet), [src/cut.stet](src/cut.stet) and [src/quantities.stet](src/quantities.stet).
 
 ## What's only tested
 
 - **That the parser builds the tree that the text describes.** That includes finding each number, unit and name, and which steps are rests between rounds. Random routines are spelled in random ways ([tests/plan.tests](tests/plan.tests)), and compared with a model that writes them out ([tests/model.tests](tests/model.tests)). The rules about spelling also have examples ([tests/spelling.tests](tests/spelling.tests)).
+- **How many rounds a timed repeat has, and where it ends.** So it's only tested that a `within` keeps to its time, that a `for` lasts all of its time unless it would end on a rest, that a rest in a `for` occurs one time fewer than the rounds that begin, and which timed repeats are refused. The model runs random ones round by round against a clock, with times at and around the ends of steps. There are also huge ones ([tests/limits.tests](tests/limits.tests)) and examples ([tests/timed.tests](tests/timed.tests)).
 - **That a valid routine is accepted, and a malformed text is refused.** The proofs would allow a parser that refused everything. A second model checks routines of up to 2^63 - 1 steps, just inside and just outside the limits on durations, values and totals ([tests/limits.tests](tests/limits.tests)).
 - **Which uses of `per` and `between` are refused.** Random names are compared with the same names in quotes, and `between rounds` with a bare `between` in random repeats ([tests/keywords.tests](tests/keywords.tests)).
 - **An error's reason, offset, line and column.** Every reason has examples ([tests/errors.tests](tests/errors.tests)).

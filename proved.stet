@@ -19,7 +19,8 @@ pub proof fn step_is_shown_throughout(routine: Routine, position: Int, elapsed: 
 }
 
 // Each time that a repeat runs, each of its rests between rounds occurs exactly one time fewer than
-// the rounds. A rest is picked out by where it's written, so its name doesn't matter.
+// the rounds. A rest is picked out by where it's written, so its name doesn't matter. This leaves
+// out the rests in a `for` that's cut short.
 pub proof fn rest_occurs_one_time_fewer(routine: Routine, origin: Origin) {
   claim if routine.rest(origin) is some(rest) {
     routine.origins().count_of(origin) == rest.rounds() - 1

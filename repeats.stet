@@ -22,7 +22,8 @@ pub type Error = errors.Error
 pub type Reason = errors.Reason
 
 // The round that one repeat is in. `round` goes from 1 to `rounds`, and `name` is the repeat's,
-// which is "round" unless it was given another.
+// which is "round" unless it was given another. A timed repeat's `rounds` are those that begin, or
+// that would if no repeat further out cut it short.
 pub type Level = ramp.Level
 
 // A routine, kept folded.
@@ -128,7 +129,8 @@ pub spec fn Routine.origins(self) -> List<Origin> {
   @folded.traced([]).map(step => step.origin)
 }
 
-// The rest between rounds that's written at `origin`, or none if there isn't one.
+// The rest between rounds that's written at `origin`, or none if there isn't one. It doesn't look
+// inside a `for` that's cut short.
 pub spec fn Routine.rest(self, origin: Origin) -> Rest? {
   claim if result is some(rest) { rest.is_between_rounds(origin, @origins(), @written_out()) } by {
     sequence.rest_is_between_rounds(@folded, origin)

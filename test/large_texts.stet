@@ -1,5 +1,5 @@
-// Runs the largest kinds of text through a built program. Each takes well under a second, so work
-// that grew with the square of a text's size, or with a repeat's rounds, would run out of time
+// Runs the largest kinds of text through a built program. Each takes about a second at most, so
+// work that grew with the square of a text's size, or with a repeat's rounds, would run out of time
 // here.
 import repeats { Error }
 
@@ -55,8 +55,31 @@ fn check_deep_nesting() {
   }
 }
 
+fn check_timed_repeats() {
+  many = repeats.parse("for 1000d(3us on, 4us off),\n".repeat(10_000) + "1s off")
+  check(many.step_count == 10_000 * 24_685_714_285_715 + 1, "many timed repeats")
+
+  // The time is up among the rests after round 2.
+  rests = repeats.parse("for {million * 3 / 8}s(1s on{", 1s rest between".repeat(million / 4)})")
+  check(rests.step_count == 2 + million / 4, "many rests in a timed repeat")
+
+  // Each level has two rounds, and cuts short the second one of the level inside it.
+  openings = List.filled_by(64, depth => "for {200 - depth}s(").join("")
+  deep = repeats.parse("{openings}{"1ms on, ".repeat(10_000)}0s off{")".repeat(64)}")
+  check(
+    deep.duration == 200s
+      and deep.at(200s - 1us) is some(now)
+      and now.step.levels.size == 64
+      and now.step.levels[0].round == 2,
+    "many steps in 64 timed repeats",
+  )
+
+  check(refusal("for 1s(".repeat(million))?.reason == :too_deep, "a million timed brackets")
+}
+
 fn main() {
   check_many_steps()
   check_long_tokens()
   check_deep_nesting()
+  check_timed_repeats()
 }
