@@ -71,7 +71,7 @@ pub fn Sequence.add_cut_repeat(edit self, take repeat: Repeat, time: Duration) f
     ramp.value_is_first(extent.micros, around.levels)
   }
 
-  @add(:cut(Cut { repeat, end }), extent)
+  @add(:cut(Box.of(Cut { repeat, end })), extent)
 }
 
 // Where a repeat ends if it's stopped at `time`. It never ends on a rest between rounds.

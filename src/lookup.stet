@@ -79,7 +79,7 @@ fn find_in_sequence(
       start: item_start,
     }
     :repeat(repeat) => find_in_repeat(repeat, target, item_start, levels)
-    :cut(cut) => find_in_cut(cut, target, item_start, levels)
+    :cut(cut) => find_in_cut(cut.value, target, item_start, levels)
   }
 }
 

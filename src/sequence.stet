@@ -19,7 +19,8 @@ pub data Action { name: Text, micros: Ramp, value: Ramp? }
 // `between` follows every round but the last, and may be empty.
 pub data Repeat { name: Text, rounds: RoundCount, body: Sequence, between: Sequence }
 
-type Item = step(Action) | repeat(Repeat) | cut(Cut)
+// A cut is boxed so that it doesn't make every item larger.
+type Item = step(Action) | repeat(Repeat) | cut(Box<Cut>)
 
 // The steps and the time in a stretch of a routine, whichever rounds it runs in.
 pub data Extent { steps: Int = 0, micros: Ramp = Ramp {} }
