@@ -57,21 +57,41 @@ pub fn Sequence.add_cut_repeat(edit self, take repeat: Repeat, time: Duration) f
 
   proof parts_are_short(repeat, @round_counts)
   end = repeat.end_by(time.micros(), levels)
-  extent = Extent { steps: end.steps, micros: Ramp { first: end.micros } }
   prove every around: Rounds {
     if around.levels.size == levels.size {
-      uncut = repeat.rounds_written_out(repeat.rounds, around.levels)
-      end.can_cut(uncut)
-        and extent.measures(cut_short(uncut, end), around.levels)
-        and has_no_negative(cut_short(uncut, end))
+      end.can_cut(repeat.rounds_written_out(repeat.rounds, around.levels))
     }
   } by {
     repeat_keeps_time(repeat, levels, around.levels, end)
-    cut_is_measured(repeat.rounds_written_out(repeat.rounds, around.levels), end)
+  }
+
+  @add_cut(Cut { repeat, end })
+}
+
+fn Sequence.add_cut(edit self, take cut: Cut) fails Reason {
+  proved require cut.repeat.is_inside(@round_counts) and @round_counts.size < max_nesting
+  proved require cut.repeat.is_fixed(@fixed_depth)
+  claim every around: Rounds {
+    if succeeds and around.levels.size == @round_counts.size {
+      total_micros(@written_out(around.levels))
+        == total_micros((old self).written_out(around.levels)) + old cut.end.micros
+    }
+  }
+
+  extent = Extent { steps: cut.end.steps, micros: Ramp { first: cut.end.micros } }
+  spec kept = cut
+  item = Item.cut(Box.of(cut))
+  prove every around: Rounds {
+    if around.levels.size == @round_counts.size {
+      extent.measures(item.written_out(around.levels), around.levels)
+        and has_no_negative(item.written_out(around.levels))
+    }
+  } by {
+    cut_is_measured(kept.repeat.rounds_written_out(kept.repeat.rounds, around.levels), kept.end)
     ramp.value_is_first(extent.micros, around.levels)
   }
 
-  @add(:cut(Box.of(Cut { repeat, end })), extent)
+  @add(item, extent)
 }
 
 // Where a repeat ends if it's stopped at `time`. It never ends on a rest between rounds.
