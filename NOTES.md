@@ -1,7 +1,7 @@
 # Notes
 
 ## Open questions
-- **Should the part of a `for` that's cut off count toward the totals around it?** For now it only has to fit by itself, so `1000x(for 1s(13000000d on))` is accepted and lasts 1000s, though it would be too long with `1x` in place of `for 1s`.
+- **What should a rest do if it names a repeat further out, as in `3x set(4x(30s on, 2m rest between sets))`?** Left out only in the last set, it would happen 8 times for 3 sets, which breaks rule 3. So for now it's refused, and I'm told to move it out, as in `3x set(4x(30s on), 2m rest between sets)`. It could be moved out for me instead, or rule 3 could change.
 
 ## Rules that must always hold
 1. The step that I look up, by position or by time, is the one that I'd find by writing the whole routine out, with the same round numbers.
@@ -21,6 +21,9 @@
 - An unquoted step name is refused for the word `per` if the step's duration has a change, even of zero, and for the word `between` if it's joined to another word or has an underscore after it, in a repeat or not. A change in the step's value doesn't count, and a repeat's name may have either word.
 - Those two words count in any case, and a hyphen or an underscore parts words as a space does. They're refused even in a repeat of one round, and the error points at the word's first letter.
 - Where `between rounds` is refused for a round further out, a repeat is called round if it has no name, or is named `round` or `rounds` in any case. That holds even in a repeat of one round, and the error points at `between`.
+- The `s` or `es` after a repeat's name is lower case, and either can follow any name. A repeat with no name is named `round`, so `between round` fits it. The word `rounds`, in any case, is never looked up as a name.
+- A rest may name a repeat further out only where that keeps rule 3: if that repeat has one round, or if every repeat from there in to the rest is a `1x`. A timed one never counts as a `1x`, since the rest would be part of its time. Nor may the repeat that's named be called round, since `between rounds` can't mean it. Otherwise the error points at the name.
+- Such a rest has to go last in each of those repeats, and a lookup gives it no round for the inner ones. A change with no `per` still goes with the nearest repeat, so it has no effect.
 - A quoted name is kept as it's written. It can't be empty or contain a double quote.
 - An empty routine, empty brackets and a trailing separator are refused.
 - A change outside any repeat is refused, and so are two changes for the same repeat, as in `1m+30s+5s`, even if one is zero.
