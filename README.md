@@ -33,7 +33,8 @@ fn main() {
 | `for 20m(1m jog, 90s walk)` | A timed repeat, which runs rounds until its time is up, and cuts short the step that's running then. |
 | `within 8h cycle(50m hot, 25m cold)` | A timed repeat that runs as many whole rounds as fit. |
 | `3x set(1m plank)` | A repeat with a name of one word. Otherwise its name is `round`. |
-| `3x(1m plank, 20s rest between)` | A rest after every round but the last. Such steps go last in their repeat, and count as part of the round before them. `between` always means the nearest repeat. So does `between rounds`, but it's refused if that repeat isn't called round and one further out is. |
+| `3x(1m plank, 20s rest between)` | A rest after every round but the last. Such steps go last in their repeat, and count as part of the round before them. A bare `between` always means the nearest repeat. So does `between rounds`, but it's refused if that repeat isn't called round and one further out is. |
+| `3x set(1m plank, 2m rest between sets)` | The same, with the repeat's name. [More on that below.](#rests-that-name-their-repeat) |
 | `5x(30s+5s on / 30s-5s off)` | Durations that climb or fall each round of the nearest repeat: 30s, 35s, 40s and so on. |
 | `3x set(4x(30s+5s-10s per set on))` | A change for each round of an outer repeat, here with one for the nearest too. `per set` goes before the step's name. |
 | `8x(1m scales @ 80+5)` | A step with a value, such as a tempo or a brightness. It's a whole number, may be negative, and changes as a duration does. |
@@ -41,6 +42,14 @@ fn main() {
 **`m` always means minutes, and never metres, so `400m run` lasts 400 minutes.** Put a distance in a quoted name, as in `90s "400m run"`. A term can be larger than the unit before it, as in `1m90s`.
 
 Durations and values can climb or fall, but a repeat's number of rounds can't, and nor can its time.
+
+### Rests that name their repeat
+
+After `between` you can write the name of a repeat that the step is in, whether counted or timed, as in `2x pass(3x lap(1m run, 20s walk between laps), 5m cool between passes)`. The rest is left out in that repeat's last round. It can change and have a value, as in `30s+10s rest @ 5 between sets`.
+
+The name may stand as it is, or with `s` or `es` added. **No other plural is known,** so for a repeat called `rally`, write `between rally` and not `between rallies`. Capitals have to match. If the word fits two repeats, it means the nearer one. A word that fits none is refused, and so is any further word after it.
+
+Put the rest directly in the repeat that it names. `3x set(4x(30s on, 2m rest between sets))` is refused, since it would rest 8 times in 3 sets. Write `3x set(4x(30s on), 2m rest between sets)`.
 
 ### Timed repeats
 

@@ -15,7 +15,7 @@ pub table Reason        | message: Str {
   unopened_bracket      | "this bracket closes nothing"
   too_deep              | "brackets are nested more than 64 deep"
   no_rounds             | "a repeat needs at least one round"
-  words_after_between   | `expected "between" or "between rounds" (a name with that word needs quotes)`
+  words_after_between   | `write "between" alone or with one word, the name of a repeat that this step is in (s or es may be added), or quote the step's name`
   misplaced_between     | "a step between rounds goes directly in a repeat, after its other steps"
   change_outside_repeat | "only a step in a repeat can change each round"
   unknown_repeat        | "expected the name of a repeat that this step is in"
@@ -33,6 +33,7 @@ pub table Reason        | message: Str {
   round_does_not_fit    | "the first round takes longer than this time"
   time_changes          | "a repeat's time can't change"
   change_outside_time   | "a duration in a timed repeat can't change with a repeat outside that one"
+  repeat_is_further_out | `move this rest out to the end of that repeat, or write just "between"`
 }
 
 // Why a text was refused, and where. `offset` counts bytes from 0, and `line` and `column` count

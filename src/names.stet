@@ -74,22 +74,36 @@ pub fn eat_per(edit input: Scanner, repeat_names: [Str]) -> Size? {
     else fail error_at(input, start, :unknown_repeat)
 }
 
-// Consumes "between" or "between rounds", and returns whether it did.
+// Consumes "between", "between rounds" or a phrase such as "between sets", and returns whether it
+// did.
 pub fn eat_between(edit input: Scanner, repeat_names: [Str]) -> Bool {
   _ = input.skip_to_token()
   start = input.offset()
   if not eat_keyword(edit input, "between") { return false }
 
-  // A rest belongs to the nearest repeat, but "rounds" would name the one further out.
-  if eat_keyword(edit input, "rounds")
-      and repeat_names.find_last_where(is_called_round) is some(depth)
-      and depth < repeat_names.size - 1 {
-    fail error_at(input, start, :round_is_further_out)
+  _ = input.skip_to_token()
+  name_offset = input.offset()
+  nearest = repeat_names.size - 1
+  if eat_keyword(edit input, "rounds") {
+    // This belongs to the nearest repeat, but "rounds" would name the one further out.
+    if repeat_names.find_last_where(is_called_round) is some(depth) and depth < nearest {
+      fail error_at(input, start, :round_is_further_out)
+    }
+  } else if eat_word(edit input) is some(word) {
+    // "dribble between cones" isn't a rest at all.
+    depth = repeat_names.find_last_where(name => is_name_or_plural(word, name))
+      else fail error_at(input, name_offset, :words_after_between)
+
+    // It would follow each round of the nearer repeats too, and so happen too often.
+    if depth < nearest { fail error_at(input, name_offset, :repeat_is_further_out) }
   }
 
-  // "between sets" might mean another repeat, and "dribble between cones" isn't a rest at all.
   if is_at_word(edit input) { fail error_here(input, :words_after_between) }
   true
+}
+
+fn is_name_or_plural(word: Str, repeat_name: Str) -> Bool {
+  word.strip_prefix(repeat_name) is some("" | "s" | "es")
 }
 
 fn is_called_round(repeat_name: Str) -> Bool {

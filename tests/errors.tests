@@ -19,7 +19,13 @@ fn examples(reason: Reason) -> List<Text> {
     :unopened_bracket => ["1s a^)", "2x(1s a) ^)"]
     :too_deep => ["{"(".repeat(65)}^1s a", "{"1x(".repeat(65)}^1s a", "{"(2x(".repeat(32)}2x(^1s a"]
     :no_rounds => ["^0x(1s a)", "2x(1s a, ^00 × (1s b))"]
-    :words_after_between => ["2x(1s a, 1s b between ^sets)", "2x(1s a, 1s b between rounds ^c)"]
+    :words_after_between => [
+      "2x(1s a, 1s b between ^sets)",
+      "2x(1s a, 1s b between rounds ^c)",
+      "2x set(1s a, 1s b between sets ^c)",
+      "2x set(1s a), 2x(1s a, 1s b between ^sets)",
+      "1s a between ^cones",
+    ]
     :misplaced_between => [
       "1s a, ^1s b between",
       "3x(^1s b between, 1s c between)",
@@ -79,6 +85,12 @@ fn examples(reason: Reason) -> List<Text> {
       "2x set(for 5m(1s ^+ 0s per set a))",
       "2x set(within 1s(2x(0s+1s^-1s per set a)))",
       "within 1m set(within 1s(1s a, 1s^+1s per set b between))",
+    ]
+    :repeat_is_further_out => [
+      "2x set(2x(1s a, 1s b between ^sets))",
+      "2x set(for 5s(1s a, 1s b between ^set))",
+      "within 1m pass(1x(2x lap(1s a, 1s b between ^passes)))",
+      "2x(1x rep(1s a, 1s b between ^round))",
     ]
   }
 }

@@ -1,0 +1,107 @@
+// Checks rests that name their repeat, as in "2m rest between sets".
+import repeats { Error, Level, Step, parse }
+import ./errors { refusal }
+
+fn totals(text: Str) -> (Int, Duration) {
+  routine = parse(text)
+  (routine.step_count, routine.duration)
+}
+
+fn steps(text: Str) -> List<Step?> {
+  routine = parse(text)
+  List.filled_by(routine.step_count, position => routine.step(position))
+}
+
+test "a rest can name its repeat" {
+  mark = each("between sets", "between set", "BETWEEN sets")
+  text = "3x set(4x(30s on, 15s off between), 2m rest {mark})"
+  expect totals(text) == (23, 735s)
+  expect parse(text).at(170s) is some(now)
+    and now.step.name == "rest"
+    and now.step.levels == [Level { name: "set", round: 1, rounds: 3 }]
+    and now.step_remaining == 115s
+}
+
+test "each of two nested repeats can be named by its own rest" {
+  text = "2x pass(3x lap(1m run, 20s walk between laps), 5m cool between passes)"
+  expect totals(text) == (11, 740s)
+  expect parse(text).step(5) is some(step) and step.name == "cool" and step.start == 220s
+}
+
+test "a rest can name a timed repeat" {
+  cycle = "200s cycle(1m hot, 30s vent between cycles)"
+  expect totals("for {cycle}") == (5, 200s) and totals("within {cycle}") == (3, 150s)
+  expect parse("for {cycle}").step(4) is some(last)
+    and last.name == "hot"
+    and last.duration == 20s
+    and last.levels == [Level { name: "cycle", round: 3, rounds: 3 }]
+}
+
+test "a word that fits two repeats means the nearer one" {
+  (outer, inner) = each(("set", "set"), ("sets", "set"), ("set", "sets"))
+  expect totals("2x {outer}(3x {inner}(10s on, 5s off between sets))") == (10, 80s)
+}
+
+expect totals("1x set(30s on, 1m rest between sets)") == (1, 30s)
+
+test "a rest that names its repeat can change, and have a value" {
+  text = "3x set(1m on, 30s+10s rest @ 5 between sets, 5s ready between)"
+  expect totals(text) == (7, 260s)
+  expect parse(text).step(4) is some(step)
+    and step.name == "rest"
+    and step.duration == 40s
+    and step.value == 5
+}
+
+test "a word that fits no repeat, or follows the name, is refused where it's written" {
+  (text, column) = each(
+    ("3x set(1m on, 30s rest between laps)", 32),
+    ("3x set(1m on, 30s rest between Sets)", 32),
+    ("3x(1m on, 30s rest between sets)", 28),
+    ("3x set(1m on, 30s rest between sets only)", 37),
+  )
+
+  expect refusal(text) is some(error)
+    and (error.reason, error.line, error.column) == (:words_after_between, 1, column)
+}
+
+test "the only plurals are a lower case s and es" {
+  (name, word) = each(
+    ("rally", "rallies"),
+    ("SET", "SETS"),
+    ("sets", "set"),
+    ("set", "setss"),
+    ("set", "sete"),
+    ("set", "set's"),
+    ("set", "sets-only"),
+    ("set", "subsets"),
+  )
+
+  expect parse("3x {name}(1m on, 30s rest between {word})") fails Error {
+    reason: :words_after_between,
+    ..,
+  }
+
+  expect steps("3x {name}(1m on, 30s rest between {name}{each("", "s", "es")})")
+    == steps("3x {name}(1m on, 30s rest between)")
+}
+
+test "between rounds needs no repeat of that name, and a quoted name is just a name" {
+  expect totals("3x set(1m on, 30s rest between rounds)") == (5, 4m)
+  expect totals(`3x set(1m on, 5s "rest between sets")`) == (6, 195s)
+}
+
+test "a repeat with no name is named round" {
+  expect totals("3x(1m on, 30s rest between round)") == (5, 4m)
+  expect parse("3x set(1m on, 30s rest between round)") fails Error { column: 32, .. }
+}
+
+test "a rest that would happen several times in a round of its repeat is refused" {
+  expect parse("3x set(4x(30s on, 2m rest between sets))") fails Error {
+    reason: :repeat_is_further_out,
+    column: 35,
+    ..,
+  }
+
+  expect totals("3x set(4x(30s on), 2m rest between sets)") == (14, 600s)
+}
