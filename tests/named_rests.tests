@@ -1,6 +1,6 @@
 // Checks rests that name their repeat, as in "2m rest between sets".
-import repeats { Error, Level, Step, parse }
-import ./errors { refusal }
+import repeats { Error, Level, Reason, Step, parse }
+import ./errors { error_after, refusal }
 
 fn totals(text: Str) -> (Int, Duration) {
   routine = parse(text)
@@ -104,4 +104,58 @@ test "a rest that would happen several times in a round of its repeat is refused
   }
 
   expect totals("3x set(4x(30s on), 2m rest between sets)") == (14, 600s)
+}
+
+// Each name is listed with the words that fit it.
+table Title | text: Str | words: Str {
+  unnamed   | ""        | "round roundes"
+  set       | "set"     | "set sets setes"
+  sets      | "sets"    | "sets setss setses"
+  capital   | "Set"     | "Set Sets Setes"
+  pas       | "pas"     | "pas pass pases"
+  pass      | "pass"    | "pass passs passes"
+  between   | "between" | "between betweens betweenes"
+}
+
+table Count | text: Str {
+  one       | "1x"
+  two       | "2x"
+  three     | "3x"
+  cut       | "for 25s"
+  whole     | "within 40s"
+}
+
+// One of the repeats around a rest.
+data Layer { count: Count, title: Title }
+type Layers = List<Layer> where 1 <= it.size <= 4
+
+// Nests the layers, and ends the one at `depth` with a rest.
+fn nest(layers: [Layer], depth: Int, rest: Str) -> Text {
+  var text = "4s on"
+  for index, layer in reverse layers {
+    ending = if index == depth { ", {rest}" } else { "" }
+    text = "{layer.count.text} {layer.title.text}(1s go, {text}{ending})"
+  }
+
+  text
+}
+
+fn outcome(text: Str) -> (List<Step?>, Reason?) {
+  (steps(text), none) catch error { ([], some(error.reason)) }
+}
+
+test "a word means the nearest repeat that it fits, or is refused" (layers: Layers) {
+  nearest = layers.size - 1
+  rest = "3s rest @ 5 between"
+  for word in Title.all.flat_map(title => title.words.words().list()) {
+    text = nest(layers, nearest, "{rest} {word}")
+    named = layers.find_last_where(layer => layer.title.words.words().has(word))
+    if named == nearest {
+      expect outcome(text) == outcome(nest(layers, nearest, rest))
+    } else {
+      reason: Reason = if named is none { :words_after_between } else { :repeat_is_further_out }
+      before = "{text.cut_text(rest).0}{rest} "
+      expect (text, refusal(text)) == (text, some(error_after(before, reason)))
+    }
+  }
 }

@@ -122,7 +122,11 @@ fn Writer.write_drill(edit self, drill: Drill, names: [Text]) {
 
   if drill.is_between {
     @write_apart(@one_of(["between", "Between", "BETWEEN"]))
-    if can_say_rounds(names) and @rng.chance(0.5) { @write_apart(@one_of(["rounds", "Rounds"])) }
+    if can_say_rounds(names) and @rng.chance(0.3) {
+      @write_apart(@one_of(["rounds", "Rounds"]))
+    } else if names.last() is some(name) and @rng.chance(0.5) {
+      @write_apart(name + @one_of(["", "s", "es"]))
+    }
   }
 }
 
