@@ -49,7 +49,7 @@ After `between` you can write the name of a repeat that the step is in, whether 
 
 The name may stand as it is, or with `s` or `es` added. **No other plural is known,** so for a repeat called `rally`, write `between rally` and not `between rallies`. Capitals have to match. If the word fits two repeats, it means the nearer one. A word that fits none is refused, and so is any further word after it.
 
-Put the rest directly in the repeat that it names. `3x set(4x(30s on, 2m rest between sets))` is refused, since it would rest 8 times in 3 sets. Write `3x set(4x(30s on), 2m rest between sets)`.
+Put the rest directly in the repeat that it names. `3x set(4x(30s on, 2m rest between sets))` is refused, since it would rest 8 times in 3 sets. Write `3x set(4x(30s on), 2m rest between sets)`. A rest can only name a repeat further out where it still happens one time fewer than the rounds: if that repeat has one round, or if only `1x` repeats are in the way. It's then read as if it came after their brackets. A repeat called round can't be named from further in.
 
 ### Timed repeats
 

@@ -74,16 +74,17 @@ pub fn eat_per(edit input: Scanner, repeat_names: [Str]) -> Size? {
     else fail error_at(input, start, :unknown_repeat)
 }
 
-// Consumes "between", "between rounds" or a phrase such as "between sets", and returns whether it
-// did.
-pub fn eat_between(edit input: Scanner, repeat_names: [Str]) -> Bool {
+// Consumes "between", "between rounds" or a phrase such as "between sets", and returns the depth of
+// the repeat that it means. `can_reach` says whether a rest here can belong to one further out.
+pub fn eat_between(edit input: Scanner, repeat_names: [Str], can_reach: fn(Size) -> Bool) -> Int? {
   _ = input.skip_to_token()
   start = input.offset()
-  if not eat_keyword(edit input, "between") { return false }
+  if not eat_keyword(edit input, "between") { return none }
 
   _ = input.skip_to_token()
   name_offset = input.offset()
   nearest = repeat_names.size - 1
+  var meant = nearest
   if eat_keyword(edit input, "rounds") {
     // This belongs to the nearest repeat, but "rounds" would name the one further out.
     if repeat_names.find_last_where(is_called_round) is some(depth) and depth < nearest {
@@ -94,12 +95,16 @@ pub fn eat_between(edit input: Scanner, repeat_names: [Str]) -> Bool {
     depth = repeat_names.find_last_where(name => is_name_or_plural(word, name))
       else fail error_at(input, name_offset, :words_after_between)
 
-    // It would follow each round of the nearer repeats too, and so happen too often.
-    if depth < nearest { fail error_at(input, name_offset, :repeat_is_further_out) }
+    // "between round" mustn't mean a repeat that "between rounds" can't.
+    if depth < nearest and (is_called_round(repeat_names[depth]) or not can_reach(depth)) {
+      fail error_at(input, name_offset, :repeat_is_further_out)
+    }
+
+    meant = depth
   }
 
   if is_at_word(edit input) { fail error_here(input, :words_after_between) }
-  true
+  meant
 }
 
 fn is_name_or_plural(word: Str, repeat_name: Str) -> Bool {

@@ -1,5 +1,5 @@
 // Checks rests that name their repeat, as in "2m rest between sets".
-import repeats { Error, Level, Reason, Step, parse }
+import repeats { Error, Level, Step, parse }
 import ./errors { error_after, refusal }
 
 fn totals(text: Str) -> (Int, Duration) {
@@ -106,6 +106,34 @@ test "a rest that would happen several times in a round of its repeat is refused
   expect totals("3x set(4x(30s on), 2m rest between sets)") == (14, 600s)
 }
 
+test "a rest can name a repeat further out, if those inside it have one round" {
+  count = each("3x", "for 200s", "within 200s")
+  rest = "30s+10s per set rest @ 5+1 per set between sets"
+  expect steps("{count} set(1x lap(1x(30s on, {rest}), 9s never between), 5s ready between)")
+    == steps("{count} set(1x lap(1x(30s on)), {rest}, 5s ready between)")
+
+  expect totals("3x set(1x(30s on, 2m+1m rest between sets))") == (5, 330s)
+}
+
+test "a rest that names a repeat of one round never happens, wherever it is" {
+  count = each("4x", "for 150s", "within 150s")
+  expect steps("1x set({count}(30s on, 2m rest between sets, 10s off between))")
+    == steps("1x set({count}(30s on, 10s off between))")
+}
+
+test "a rest that names a repeat further out has to go last in each of them" {
+  text = each(
+    "3x set(1x(1s a, ^1s b between sets, 1s c))",
+    "3x set(1x(1s a, ^1s b between sets), 1s c)",
+    "3x set(1x(1s a, ^1s b between sets), 1x(1s c, 1s d between sets))",
+    "3x set(1s a, ^1s b between, 1x(1s c, 1s d between sets))",
+    "3x set(1s a, 1x(^1s b between sets))",
+    "3x set((1x(1s a, ^1s b between sets)))",
+  )
+
+  expect refusal(text.replace("^", "")) == error_after(text.cut('^').0, :misplaced_between)
+}
+
 // Each name is listed with the words that fit it.
 table Title | text: Str | words: Str {
   unnamed   | ""        | "round roundes"
@@ -117,12 +145,13 @@ table Title | text: Str | words: Str {
   between   | "between" | "between betweens betweenes"
 }
 
+// A ^ stands for a time that has room for the repeats inside.
 table Count | text: Str {
   one       | "1x"
   two       | "2x"
   three     | "3x"
   cut       | "for 25s"
-  whole     | "within 40s"
+  whole     | "within ^"
 }
 
 // One of the repeats around a rest.
@@ -131,31 +160,57 @@ type Layers = List<Layer> where 1 <= it.size <= 4
 
 // Nests the layers, and ends the one at `depth` with a rest.
 fn nest(layers: [Layer], depth: Int, rest: Str) -> Text {
-  var text = "4s on"
+  var text = "4s on", room = 15s
   for index, layer in reverse layers {
     ending = if index == depth { ", {rest}" } else { "" }
-    text = "{layer.count.text} {layer.title.text}(1s go, {text}{ending})"
+    count = layer.count.text.replace("^", "{room}")
+    text = "{count} {layer.title.text}(1s go, {text}{ending})"
+    room *= 4
   }
 
   text
 }
 
-fn outcome(text: Str) -> (List<Step?>, Reason?) {
-  (steps(text), none) catch error { ([], some(error.reason)) }
+// Whether a rest in all of these layers may name the one at `depth`.
+fn may_name(layers: [Layer], depth: Int, rest: Str) -> Bool {
+  if depth == layers.size - 1 { return true }
+  if layers[depth].title == :unnamed { return false }
+  layers[depth + 1..].all(layer => layer.count == :one)
+    or parse(nest(layers, depth, rest)).step(depth)?.levels[depth].rounds == 1
 }
 
 test "a word means the nearest repeat that it fits, or is refused" (layers: Layers) {
-  nearest = layers.size - 1
   rest = "3s rest @ 5 between"
   for word in Title.all.flat_map(title => title.words.words().list()) {
-    text = nest(layers, nearest, "{rest} {word}")
-    named = layers.find_last_where(layer => layer.title.words.words().has(word))
-    if named == nearest {
-      expect outcome(text) == outcome(nest(layers, nearest, rest))
+    text = nest(layers, layers.size - 1, "{rest} {word}")
+    before = "{text.cut_text(rest).0}{rest} "
+    depth = layers.find_last_where(layer => layer.title.words.words().has(word)) else {
+      expect (text, refusal(text)) == (text, some(error_after(before, :words_after_between)))
+      continue
+    }
+
+    if may_name(layers, depth, rest) {
+      expect steps(text) == steps(nest(layers, depth, rest))
     } else {
-      reason: Reason = if named is none { :words_after_between } else { :repeat_is_further_out }
-      before = "{text.cut_text(rest).0}{rest} "
-      expect (text, refusal(text)) == (text, some(error_after(before, reason)))
+      expect (text, refusal(text)) == (text, some(error_after(before, :repeat_is_further_out)))
     }
   }
+}
+
+test "wherever a rest is accepted, it follows each round of its repeat but the last, once" {
+  names = ["set", "lap", "rep"]
+  counts = [each(1..=3), each(1..=3), each(1..=3)]
+  depth = each(0..3)
+  opening = List.filled_by(3, level => "{counts[level]}x {names[level]}(").join("")
+  text = "{opening}1s on, 1s rest between {names[depth]}s)))"
+  if refusal(text) is not none { return }
+
+  var expected = List<Int>(), runs = 1
+  for count in counts[..depth] { runs *= count }
+  for _ in 0..runs {
+    expected += List.filled_by(counts[depth] - 1, index => index + 1)
+  }
+
+  rests = steps(text).filter_map(step => step).filter(step => step.name == "rest")
+  expect rests.map(rest => rest.levels[depth].round) == expected
 }
