@@ -77,9 +77,20 @@ fn check_timed_repeats() {
   check(refusal("for 1s(".repeat(million))?.reason == :too_deep, "a million timed brackets")
 }
 
+fn check_named_rests() {
+  rests = ", 1s rest between sets".repeat(million / 4)
+  deep = repeats.parse("3x set({"1x lap(".repeat(63)}1s on{rests}{")".repeat(64)}")
+  check(deep.step_count == 3 + million / 2, "many rests that name a repeat 64 levels out")
+
+  name = "a".repeat(million)
+  long = repeats.parse("3x {name}(1s on, 1s rest between {name}es)")
+  check(long.step_count == 5, "a rest that names a repeat by a long word")
+}
+
 fn main() {
   check_many_steps()
   check_long_tokens()
   check_deep_nesting()
   check_timed_repeats()
+  check_named_rests()
 }
