@@ -7,9 +7,10 @@ fn totals(text: Str) -> (Int, Duration) {
   (routine.step_count, routine.duration)
 }
 
+// No routine here has 1000 steps, but a damaged copy of one may have billions.
 fn steps(text: Str) -> List<Step?> {
   routine = parse(text)
-  List.filled_by(routine.step_count, position => routine.step(position))
+  List.filled_by(min(routine.step_count, 1000), position => routine.step(position))
 }
 
 test "a rest can name its repeat" {
