@@ -81,24 +81,23 @@ Memory grows with the text, and not with the rounds. A list of short steps took 
 
 ## What's proved
 
-**For any text,** `parse` ends and doesn't panic. The same goes for a lookup, at any position or time. That covers every overflow and index, and the recursion has a proved depth. It assumes that memory doesn't run out, and that your program has left enough stack for 64 levels.
+**No text or lookup crashes your program.** `parse` always ends and never panics, and the same goes for a lookup at any position or time. This assumes that memory doesn't run out, and that your program has left enough stack for 64 levels of brackets.
 
-**For every routine that `parse` returns,** these hold. "Written out" is defined in [src/written_out.stet](src/written_out.stet), on the tree that the parser builds. That tree says how many rounds each timed repeat has, and where a `for` is cut short.
+**The other proofs start from what `parse` has read. That it reads your text correctly is only tested.** That includes giving each step and repeat the numbers and name that you wrote, which steps are rests and which repeat they belong to, how many rounds a timed repeat has, and where a `for` stops. "Written out" means the list of steps that you get by expanding what it has read, round by round ([src/written_out.stet](src/written_out.stet)).
 
-- The totals are exactly those of the routine written out, and none of its steps has a negative duration.
-- `step` and `at` give a step exactly when the position or time is inside the routine. It's the written-out step, with the same name, start, duration, value and rounds, and both times remaining are exact.
+- The total length and the number of steps are exactly those of the routine written out.
+- No step has a negative duration.
+- `step` and `at` give a step for every position or time inside the routine, and none outside it. It's the written-out step, with the same name, start, duration, value and round numbers. Both times remaining are exact.
 - Steps follow each other with no gap or overlap, and `at` gives each one for as long as it lasts.
-- Each time that a repeat runs, each of its rests between rounds occurs exactly one time fewer than the rounds. `step` gives it once in each round but the last. A rest is picked out by its place in the tree ([src/origins.stet](src/origins.stet)), so other steps may share its name. This leaves out the rests in a `for`, at any depth.
-
-**A `for` never runs past the time that the parser gives it,** in any round of the repeats around it.
-
-**For one term of a duration,** such as `1.5h`, the sums are exact, given its digits and its unit. They only refuse it if it isn't a whole number of microseconds, or makes the duration too long. That the parser puts each term through those sums, and keeps their answer, is only tested.
+- Each time that a repeat runs, each of its rests between rounds happens once in every round but the last. For a rest anywhere inside a `for`, this is only tested.
+- A `for` never runs past its time. That it doesn't stop too soon is only tested.
+- A number with a unit, such as `1.5h`, is turned into microseconds with no rounding. That arithmetic refuses it only if it isn't a whole number of microseconds, or makes the duration too long.
 
 The claims are in [repeats.stet](repeats.stet), [proved.stet](proved.stet), [src/cut.stet](src/cut.stet) and [src/quantities.stet](src/quantities.stet).
 
 ## What's only tested
 
-- **That the parser builds the tree that the text describes.** That includes finding each number, unit and name, and which steps are rests between rounds. Random routines are spelled in random ways ([tests/plan.tests](tests/plan.tests)), and compared with a model that writes them out ([tests/model.tests](tests/model.tests)). The rules about spelling also have examples ([tests/spelling.tests](tests/spelling.tests)).
+- **That `parse` reads your text correctly.** Random routines are spelled in random ways ([tests/plan.tests](tests/plan.tests)), and compared with a model that writes them out ([tests/model.tests](tests/model.tests)). The rules about spelling also have examples ([tests/spelling.tests](tests/spelling.tests)).
 - **How many rounds a timed repeat has, and where it ends.** So it's only tested that a `within` keeps to its time, that a `for` lasts all of its time unless it would end on a rest, that a rest in a `for` occurs one time fewer than the rounds that begin, and which timed repeats are refused. The model runs random ones round by round against a clock, with times at and around the ends of steps. There are also huge ones ([tests/limits.tests](tests/limits.tests)) and examples ([tests/timed.tests](tests/timed.tests)).
 - **That a valid routine is accepted, and a malformed text is refused.** The proofs would allow a parser that refused everything. A second model checks routines of up to 2^63 - 1 steps, just inside and just outside the limits on durations, values and totals ([tests/limits.tests](tests/limits.tests)).
 - **Which uses of `per` and `between` are refused.** Random names are compared with the same names in quotes, and `between rounds` with a bare `between` in random repeats ([tests/keywords.tests](tests/keywords.tests)).
