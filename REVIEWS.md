@@ -39,3 +39,37 @@ All of it went through a built caller, which isn't committed.
 - About 130 texts by hand: ordinary words that look like keywords or units, other scripts, line endings, and the limits on durations, values, steps and depth.
 - 14 kinds of large text, of up to 3 MB, each at two sizes. Time grew in step with the size.
 - What README.md calls proved, against the claims. I found no sentence that says more than they do.
+
+## 2027-01-09, second review, at 34ed734
+
+No new bug. The code hasn't changed since the review above, so its two bugs are still open.
+
+For whoever fixes its bug 1, two more texts aren't read as they would be with the rest moved out:
+- `3x set(1x(1m on, 30s+10s+5s per set rest between sets))` is accepted, and loses the `+10s`. Moved out, it's refused for having two changes.
+- `1x set(for 1m(10s on, 5s+1s per set rest between sets))` is refused at the `+`, as NOTES.md says. Moved out, it's accepted.
+
+### For the owner to decide
+
+None of these breaks a rule in SPEC.md, README.md or NOTES.md, but each could hurt a user. The first three are the likeliest.
+
+- **Should a range be refused, or README.md warn of it?** A coach's `3x(5m tempo @ 140-150)` is read as a fall, and gives the values 140, -10 and -160. `2x(1m on, 60s-90s rest between)` rests for 60s, but with `3x` it's refused as negative.
+- **Should `in between` be refused, as `in-between` is, or mean `between`?** `3x set(1m on, 30s rest in between sets)` rests at the right times, but a timer shows a step named "rest in". Likewise `rest only between sets` is named "rest only".
+- **Should a repeat that I've named `round` win over an inner one with no name?** `3x round(4x(30s+5s per round on))` climbs with the inner repeat, just as it would without `per round`. `3x round(4x(30s on, 2m rest between rounds))` rests 9 times, though it's refused if the inner repeat is named `rep`.
+- **Should the message say where a value goes?** `3x set(1m on, 30s rest between sets @ 5)` is refused at the `@` with "a name with digits or punctuation needs quotes". Quotes don't help, since the cure is `30s rest @ 5 between sets`.
+- **Should a name's first letter be taken as the count's `x`?** `3 sets(30s on)` is refused, but `3 Xylophone(30s on)` is accepted, as a repeat named "ylophone".
+- **Should README.md give a higher figure for memory?** It gives about 500 bytes for each byte of text nested 64 deep, which someone may set a limit by. Many 8-deep nests of `1x(0s+0s a)`, inside 56 more `1x` repeats, took about 760.
+
+### What I tried
+
+I kept to what the review above doesn't list. The callers were separate projects that added the package with `stet add`, and aren't committed.
+
+- 30,000 random nests with counts, times, changes and values of up to 2^60, in four builds: optimized, development, JavaScript and Wasm. All four gave the same totals, steps and errors, and did so too at 63, 64, 65 and 1,000 levels of brackets.
+- Each of those written twice, put in brackets, and put in a `3x`. The totals were multiplied exactly, or the text was refused where they no longer fit.
+- 60,000 timed repeats around such nests. The 26,831 that were accepted were compared with counted repeats of as many rounds, and of one more. None ran past its time or stopped a round too soon.
+- Nearly every Unicode character at the start of a name, inside one, before a routine, and straight after `between`.
+- 10 kinds of large text, at two sizes, in all four builds, with and without 10,000 lookups. Parsing grew in step with the size, and lookups stayed quick. I also measured the memory for 9 kinds.
+- 200 tasks that each parse a routine 64 deep, and look up steps in one that they share.
+- README.md's example as it's written, through `stet run` and `stet release`, and the demo.
+- About 130 texts by hand, mostly as a coach might write them: ranges, other wordings of `per` and `between`, and other punctuation.
+
+As the issue asked, I didn't check again what README.md calls proved.
