@@ -32,7 +32,7 @@ fn main() {
 | `4x(30s on / 15s off)` | A repeat, with `x` or `×`. Brackets with no count only group. |
 | `for 20m(1m jog, 90s walk)` | A timed repeat, which runs rounds until its time is up, and cuts short the step that's running then. |
 | `within 8h cycle(50m hot, 25m cold)` | A timed repeat that runs as many whole rounds as fit. |
-| `3x set(1m plank)` | A repeat with a name of one word. Otherwise its name is `round`. |
+| `3x set(1m plank)` | A repeat with a name of one word. Otherwise its name is `round`. If you name one `round` or `rounds` yourself, in any case, a word after `per` or `between` is refused where it would mean a repeat with no name inside that one. So name that too, as in `3x round(4x rep(30s+5s per round on))`. |
 | `3x(1m plank, 20s rest between)` | A rest after every round but the last. Such steps go last in their repeat, and count as part of the round before them. A bare `between` always means the nearest repeat. So does `between rounds`, but it's refused if that repeat isn't called round and one further out is. |
 | `3x set(1m plank, 2m rest between sets)` | The same, with the repeat's name. [More on that below.](#rests-that-name-their-repeat) |
 | `5x(30s+5s on / 30s-5s off)` | Durations that climb or fall each round of the nearest repeat: 30s, 35s, 40s and so on. |
@@ -100,7 +100,7 @@ The claims are in [repeats.stet](repeats.stet), [proved.stet](proved.stet), [src
 - **That `parse` reads your text correctly.** Random routines are spelled in random ways ([tests/plan.tests](tests/plan.tests)), and compared with a model that writes them out ([tests/model.tests](tests/model.tests)). The rules about spelling also have examples ([tests/spelling.tests](tests/spelling.tests)).
 - **How many rounds a timed repeat has, and where it ends.** So it's only tested that a `within` keeps to its time, that a `for` lasts all of its time unless it would end on a rest, that a rest in a `for` occurs one time fewer than the rounds that begin, and which timed repeats are refused. The model runs random ones round by round against a clock, with times at and around the ends of steps. There are also huge ones ([tests/limits.tests](tests/limits.tests)) and examples ([tests/timed.tests](tests/timed.tests)).
 - **That a valid routine is accepted, and a malformed text is refused.** The proofs would allow a parser that refused everything. A second model checks routines of up to 2^63 - 1 steps, just inside and just outside the limits on durations, values and totals ([tests/limits.tests](tests/limits.tests)).
-- **Which uses of `per` and `between` are refused.** Random names are compared with the same names in quotes, and `between rounds` with a bare `between` in random repeats ([tests/keywords.tests](tests/keywords.tests)).
+- **Which uses of `per` and `between` are refused.** Random names are compared with the same names in quotes, and `between rounds` with a bare `between` in random repeats ([tests/keywords.tests](tests/keywords.tests)). Repeats with no name, inside one named `round`, are compared with the same ones named ([tests/named_rounds.tests](tests/named_rounds.tests)).
 - **Which repeat a name after `between` means, and which names are refused.** Singulars and plurals are tried in random repeats, and compared with a bare `between` in the repeat that they name ([tests/named_rests.tests](tests/named_rests.tests)).
 - **An error's reason, offset, line and column.** Every reason has examples ([tests/errors.tests](tests/errors.tests)).
 - **Speed and memory.** The proof that a call ends doesn't say how soon. The tests search routines that are far too long to write out, and [a script](test/large_texts.stet) parses texts of several megabytes.

@@ -5,6 +5,11 @@ import ./errors { error_at, error_here }
 
 const joins = ascii_set("-_")
 
+// A repeat's name, or none if it wasn't given one.
+pub type RepeatName = Str?
+
+pub fn name_or_round(name: RepeatName) -> Str { name else "round" }
+
 // Reads a step's name, which is either some words or any text in double quotes. `has_change` says
 // whether a change is written in the step's duration.
 pub fn read_name(edit input: Scanner, has_change: Bool) -> Text {
@@ -62,21 +67,31 @@ fn refuse_keywords(input: Scanner, word: Str, has_change: Bool) {
 }
 
 // Reads the word between a count and its bracket, as in 3x set(…).
-pub fn read_repeat_name(edit input: Scanner) -> Str { eat_word(edit input) else "round" }
+pub fn read_repeat_name(edit input: Scanner) -> RepeatName { eat_word(edit input) }
 
 // Consumes a phrase such as "per set", and returns the depth of the nearest repeat with that name.
-pub fn eat_per(edit input: Scanner, repeat_names: [Str]) -> Size? {
-  if not eat_keyword(edit input, "per") { return none }
+pub fn eat_per(edit input: Scanner, repeat_names: [RepeatName]) -> Size? {
   _ = input.skip_to_token()
   start = input.offset()
+  if not eat_keyword(edit input, "per") { return none }
+
+  _ = input.skip_to_token()
+  name_offset = input.offset()
   word = eat_word(edit input)
-  repeat_names.find_last_where(name => word == name)
-    else fail error_at(input, start, :unknown_repeat)
+  depth = repeat_names.find_last_where(name => word == name_or_round(name))
+    else fail error_at(input, name_offset, :unknown_repeat)
+
+  if hides_named_round(repeat_names[..=depth]) { fail error_at(input, start, :ambiguous_round) }
+  depth
 }
 
 // Consumes "between", "between rounds" or a phrase such as "between sets", and returns the depth of
 // the repeat that it means. `can_reach` says whether a rest here can belong to one further out.
-pub fn eat_between(edit input: Scanner, repeat_names: [Str], can_reach: fn(Size) -> Bool) -> Int? {
+pub fn eat_between(
+  edit input: Scanner,
+  repeat_names: [RepeatName],
+  can_reach: fn(Size) -> Bool,
+) -> Int? {
   _ = input.skip_to_token()
   start = input.offset()
   if not eat_keyword(edit input, "between") { return none }
@@ -90,9 +105,11 @@ pub fn eat_between(edit input: Scanner, repeat_names: [Str], can_reach: fn(Size)
     if repeat_names.find_last_where(is_called_round) is some(depth) and depth < nearest {
       fail error_at(input, start, :round_is_further_out)
     }
+
+    if hides_named_round(repeat_names) { fail error_at(input, start, :ambiguous_round) }
   } else if eat_word(edit input) is some(word) {
     // "dribble between cones" isn't a rest at all.
-    depth = repeat_names.find_last_where(name => is_name_or_plural(word, name))
+    depth = repeat_names.find_last_where(name => is_name_or_plural(word, name_or_round(name)))
       else fail error_at(input, name_offset, :words_after_between)
 
     // "between round" mustn't mean a repeat that "between rounds" can't.
@@ -100,6 +117,7 @@ pub fn eat_between(edit input: Scanner, repeat_names: [Str], can_reach: fn(Size)
       fail error_at(input, name_offset, :repeat_is_further_out)
     }
 
+    if hides_named_round(repeat_names[..=depth]) { fail error_at(input, start, :ambiguous_round) }
     meant = depth
   }
 
@@ -111,8 +129,16 @@ fn is_name_or_plural(word: Str, repeat_name: Str) -> Bool {
   word.strip_prefix(repeat_name) is some("" | "s" | "es")
 }
 
-fn is_called_round(repeat_name: Str) -> Bool {
-  repeat_name.equals_no_case_ascii("round") or repeat_name.equals_no_case_ascii("rounds")
+fn is_called_round(repeat_name: RepeatName) -> Bool {
+  name = name_or_round(repeat_name)
+  name.equals_no_case_ascii("round") or name.equals_no_case_ascii("rounds")
+}
+
+// Whether the last of these repeats has no name, and one around it was given the name round. A word
+// that fits the last one was then most likely meant for the other.
+fn hides_named_round(repeat_names: [RepeatName]) -> Bool {
+  repeat_names.last() is some(none)
+    and repeat_names.any(name => name is not none and is_called_round(name))
 }
 
 pub fn eat_keyword(edit input: Scanner, keyword: Str) -> Bool {

@@ -1,7 +1,9 @@
 // Parses a routine's text into its folded form.
 import scan { Scanner }
 import ./errors { Error, error_at, error_here }
-import ./names { eat_between, eat_keyword, eat_per, read_name, read_repeat_name }
+import ./names {
+  RepeatName, eat_between, eat_keyword, eat_per, name_or_round, read_name, read_repeat_name,
+}
 import ./quantities { Amount, eat_round_count, eat_sign, is_at_number, read_duration, read_value }
 import ./ramp { Ramp }
 import ./sequence { Action, Repeat, RoundCount, Sequence, max_nesting }
@@ -35,7 +37,7 @@ pub fn parse(text: Str) -> Sequence {
 fn read_items(
   edit input: Scanner,
   edit body: Sequence,
-  repeat_names: [Str],
+  repeat_names: [RepeatName],
   edit counted: Counted,
 ) -> List<WrittenRest> {
   max_depth max_nesting + 1
@@ -54,7 +56,7 @@ fn read_item(
   edit input: Scanner,
   edit body: Sequence,
   edit rests: List<WrittenRest>,
-  repeat_names: [Str],
+  repeat_names: [RepeatName],
   edit counted: Counted,
 ) {
   claim input.remaining() <= old input.remaining()
@@ -122,7 +124,7 @@ fn can_reach(body: Sequence, depth: Size) -> Bool {
 fn read_group(
   edit input: Scanner,
   edit body: Sequence,
-  repeat_names: [Str],
+  repeat_names: [RepeatName],
   edit counted: Counted,
 ) -> List<WrittenRest> {
   if not input.eat_token("(") { fail error_here(input, :expected_bracket) }
@@ -153,7 +155,7 @@ fn count_rounds(
   limit: TimeLimit,
   offset: Size,
   outer_counts: [Int],
-  outer_names: [Str],
+  outer_names: [RepeatName],
   edit counted: Counted,
 ) -> RoundCount {
   if counted.get(offset) is some(rounds) { return rounds }
@@ -184,7 +186,7 @@ fn read_repeat(
   rounds: RoundCount,
   outer_counts: [Int],
   fixed_depth: Size,
-  outer_names: [Str],
+  outer_names: [RepeatName],
   edit outer_rests: List<WrittenRest>,
   edit counted: Counted,
 ) -> Repeat {
@@ -205,10 +207,10 @@ fn read_repeat(
     }
   }
 
-  Repeat { name, rounds, body, between }
+  Repeat { name: name_or_round(name), rounds, body, between }
 }
 
-fn read_action(edit input: Scanner, repeat_names: [Str], fixed_depth: Size) -> Action {
+fn read_action(edit input: Scanner, repeat_names: [RepeatName], fixed_depth: Size) -> Action {
   micros = read_ramp(
     edit input,
     repeat_names,
@@ -225,7 +227,7 @@ fn read_action(edit input: Scanner, repeat_names: [Str], fixed_depth: Size) -> A
 // `fixed_depth` repeats.
 fn read_ramp(
   edit input: Scanner,
-  repeat_names: [Str],
+  repeat_names: [RepeatName],
   fixed_depth: Size,
   read_amount: fn(edit Scanner) -> Amount fails Error,
 ) -> Ramp {

@@ -92,6 +92,11 @@ fn examples(reason: Reason) -> List<Text> {
       "within 1m pass(1x(2x lap(1s a, 1s b between ^passes)))",
       "2x(1x rep(1s a, 1s b between ^round))",
     ]
+    :ambiguous_round => [
+      "2x round(2x(1s a, 1s b ^between rounds))",
+      "1x ROUNDS(1x set(for 5s(1s a, 1s b ^Between round)))",
+      "2x Round(2x(2x rep(1s a @ 1+1 ^per round)))",
+    ]
   }
 }
 

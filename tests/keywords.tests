@@ -200,7 +200,9 @@ test "if a routine has rounds, a rest between rounds falls between nothing else"
   expect bare.count(step => step?.name == "rest") == rest_count
 
   text = "{before}{each("between rounds", "Between\n ROUNDS")}{closing}"
-  if nearest.title.is_round or layers.all(layer => not layer.title.is_round) {
+  has_named_round = layers.any(layer => layer.title.is_round and layer.title != :unnamed)
+  is_the_round = nearest.title.is_round and not (nearest.title == :unnamed and has_named_round)
+  if is_the_round or layers.all(layer => not layer.title.is_round) {
     expect steps(text) == bare
   } else {
     expect (text, refusal(text)?.offset) == (text, some(before.size))

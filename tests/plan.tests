@@ -37,9 +37,11 @@ pub fn pick<T: Copy>(edit rng: Rng, items: [T]) -> T { items[rng.below(items.siz
 // Whether `per` can't name the repeat at `depth`, because a nearer one has the same name.
 pub fn is_hidden(names: [Text], depth: Int) -> Bool { names[depth + 1..].has(names[depth]) }
 
+fn is_round(name: Str) -> Bool { name.lower_ascii() is "round" | "rounds" }
+
 // Whether a rest in these repeats can be marked `between rounds`, and not only `between`.
 fn can_say_rounds(names: [Text]) -> Bool {
-  are_rounds = names.map(name => name.lower_ascii() is "round" | "rounds")
+  are_rounds = names.map(name => is_round(name))
   are_rounds.last() == true or not are_rounds.has(true)
 }
 
@@ -51,8 +53,9 @@ pub fn spell(plans: [Plan], edit rng: Rng) -> Text {
   writer.text
 }
 
-// `fixed` counts the repeats outside the nearest timed one.
-type Writer { rng: Rng, text: Text = "", fixed: Int = 0 }
+// `fixed` counts the repeats outside the nearest timed one. Inside a repeat that's written with the
+// name round, no word could mean one with no name, so each repeat there `needs_name`.
+type Writer { rng: Rng, text: Text = "", fixed: Int = 0, needs_name: Bool = false }
 
 // Writes a token, with or without whitespace before it.
 fn Writer.write(edit self, token: Str) {
@@ -75,8 +78,15 @@ fn Writer.write_plans(edit self, plans: [Plan], names: [Text]) {
       :drill(drill) => @write_drill(drill, names)
       :group(inner) => @write_in_brackets(inner, names)
       :repeat(block) => {
-        name = if block.name != "round" or @rng.chance(0.2) { block.name } else { "" }
+        name = if block.name != "round" or @needs_name or @rng.chance(0.2) {
+          block.name
+        } else {
+          ""
+        }
+
         outer_fixed = @fixed
+        outer_needs_name = @needs_name
+        if is_round(name) { @needs_name = true }
         if block.limit is some(limit) {
           @fixed = names.size
           @write_limit(limit)
@@ -89,6 +99,7 @@ fn Writer.write_plans(edit self, plans: [Plan], names: [Text]) {
 
         @write_in_brackets(block.plans, names + [block.name])
         @fixed = outer_fixed
+        @needs_name = outer_needs_name
       }
     }
   }
