@@ -23,3 +23,35 @@ test "a fall is accepted if it has a per, is no larger than its start, or starts
 test "a duration is never taken for a range" {
   expect parse("2x(1m on, 60s-90s rest between)").duration == 180s
 }
+
+// A ^ marks the place for the value.
+const settings: List<Text> = [
+  "1x set(1x(1s a @ ^))",
+  "2x set(2x(1s a @ ^))",
+  "2x set(for 2s((1s \"a\" @ ^)))",
+  "2x set(2x(1s a, 1s b @ ^ between))",
+  "2x set(1x(1s a, 1s b @ ^ between))",
+]
+
+test "two numbers that could be a range are refused, and any others are a change" (a: i32, b: i32) {
+  start = each(Int(a), 0, 1, 140)
+  change = each(Int(b), -start - 1, -start, -start + 1)
+  could_be_range = 0 < start < -change
+  for setting in settings {
+    for written in ["+{change}", "-{-change}", " + {change}", "\n- {-change}"] {
+      // A change after the first never makes a range, and doesn't excuse one.
+      for later in ["", "-9999 per set"] {
+        with_per = values(setting.replace("^", "{start}{written} per round{later}"))
+        expect values(setting.replace("^", "{start}+0 per set{written}"))
+          == values(setting.replace("^", "{start}{written} per round"))
+
+        text = setting.replace("^", "{start}{written}{later}")
+        if could_be_range {
+          expect (text, refusal(text)?.offset) == (text, text.find('-'))
+        } else {
+          expect values(text) == with_per
+        }
+      }
+    }
+  }
+}
