@@ -28,6 +28,7 @@
 - A quoted name is kept as it's written. It can't be empty or contain a double quote.
 - An empty routine, empty brackets and a trailing separator are refused.
 - A change outside any repeat is refused, and so are two changes for the same repeat, as in `1m+30s+5s`, even if one is zero.
+- A value that looks like a range is refused at its `-`, even in a repeat of one round, and even if the fall is written as in `140+-150`.
 - If two repeats around a step have the same name, `per` means the nearer one.
 - A rest between rounds is only checked in the rounds that it follows, so `3x(1m on, 10s-10s rest between)` is accepted.
 - A timed repeat is refused at its `for` or `within` if its time is zero, if its rounds never take any time, or if it's a `within` whose first round doesn't fit. Rests count as time, so `for 1m(0s beep, 10s rest between)` is accepted.

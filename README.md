@@ -41,6 +41,8 @@ fn main() {
 
 **`m` always means minutes, and never metres, so `400m run` lasts 400 minutes.** Put a distance in a quoted name, as in `90s "400m run"`. A term can be larger than the unit before it, as in `1m90s`.
 
+**There are no ranges, so `@ 150-140` is a fall,** and gives 150, 10, -130 and so on. `@ 140-150` is refused, as is any value above zero whose first change has no `per` and is a fall larger than that value. Write a real fall like that with `per`, as in `@ 20-30 per round`. A duration such as `60s-90s` is always a fall.
+
 Durations and values can climb or fall, but a repeat's number of rounds can't, and nor can its time.
 
 ### Rests that name their repeat
@@ -102,6 +104,7 @@ The claims are in [repeats.stet](repeats.stet), [proved.stet](proved.stet), [src
 - **That a valid routine is accepted, and a malformed text is refused.** The proofs would allow a parser that refused everything. A second model checks routines of up to 2^63 - 1 steps, just inside and just outside the limits on durations, values and totals ([tests/limits.tests](tests/limits.tests)).
 - **Which uses of `per` and `between` are refused.** Random names are compared with the same names in quotes, and `between rounds` with a bare `between` in random repeats ([tests/keywords.tests](tests/keywords.tests)). Repeats with no name, inside one named `round`, are compared with the same ones named ([tests/named_rounds.tests](tests/named_rounds.tests)).
 - **Which repeat a name after `between` means, and which names are refused.** Singulars and plurals are tried in random repeats, and compared with a bare `between` in the repeat that they name ([tests/named_rests.tests](tests/named_rests.tests)).
+- **Which values are refused as ranges.** Random pairs of numbers are compared with the same change written with `per` ([tests/ranges.tests](tests/ranges.tests)).
 - **An error's reason, offset, line and column.** Every reason has examples ([tests/errors.tests](tests/errors.tests)).
 - **Speed and memory.** The proof that a call ends doesn't say how soon. The tests search routines that are far too long to write out, and [a script](test/large_texts.stet) parses texts of several megabytes.
 

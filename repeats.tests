@@ -239,7 +239,7 @@ test "a step can carry a value, which climbs or falls as a duration does" {
   routine = parse("2x set(3x(1m scales @ 80+5+20 per set), 10m chill @ -40 between)")
   values: List<Int?> = [80, 85, 90, -40, 100, 105, 110]
   expect List.filled_by(routine.step_count, position => routine.step(position)?.value) == values
-  expect parse("3x(1s cool @ 5-10)").step(2)?.value == -15
+  expect parse("3x(1s cool @ 5-10 per round)").step(2)?.value == -15
 }
 
 test "a value can reach either end of an Int, and no further" {
@@ -263,7 +263,9 @@ test "a value can go from any Int to any other, and no further" (a: Int, b: Int)
   from = each(a, Int.min_value(), Int.max_value())
   to: i128 = each(i128(b), Int.min_value(), Int.max_value()) + each(-1, 0, 1)
   change = each("+{to - from}", "-{from - to}")
-  text = "2x(1s a @ {from}{change})"
+
+  // Without a `per`, a fall from above zero to below it would be refused as a range.
+  text = "2x(1s a @ {from}{change}{if to < 0 < from { " per round" } else { "" }})"
   if Int.of(to) is some(value) {
     expect parse(text).step(0)?.value == from and parse(text).step(1)?.value == value
   } else {

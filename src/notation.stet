@@ -216,10 +216,11 @@ fn read_action(edit input: Scanner, repeat_names: [RepeatName], fixed_depth: Siz
     repeat_names,
     fixed_depth,
     (edit rest) => read_duration(edit rest).micros(),
+    is_value: false,
   )
   name = read_name(edit input, has_change: not micros.changes.is_empty())
   if not input.eat_token("@") { return Action { name, micros, value: none } }
-  Action { name, micros, value: read_ramp(edit input, repeat_names, 0, read_value) }
+  Action { name, micros, value: read_ramp(edit input, repeat_names, 0, read_value, is_value: true) }
 }
 
 // Reads an amount, and how it changes each round, as in 30s+5s-10s per set. The ramp's `changes`
@@ -230,6 +231,7 @@ fn read_ramp(
   repeat_names: [RepeatName],
   fixed_depth: Size,
   read_amount: fn(edit Scanner) -> Amount fails Error,
+  is_value: Bool,
 ) -> Ramp {
   claim input.remaining() <= old input.remaining()
 
@@ -240,8 +242,21 @@ fn read_ramp(
   while eat_sign(edit input) is some(sign) {
     sign_offset = input.offset() - 1
     if repeat_names.is_empty() { fail error_at(input, sign_offset, :change_outside_repeat) }
+    _ = input.skip_to_token()
+    amount_offset = input.offset()
     amount = read_amount(edit input)
-    depth = eat_per(edit input, repeat_names) else (repeat_names.size - 1)
+    per_depth = eat_per(edit input, repeat_names)
+
+    // As a fall, "@ 140-150" would silently give 140, -10 and -160. In 140+-150 the minus sign is
+    // the amount's own.
+    if is_value
+        and ramp.changes.is_empty()
+        and per_depth is none
+        and 0 < ramp.first < -sign * amount {
+      fail error_at(input, if sign < 0 { sign_offset } else { amount_offset }, :value_is_range)
+    }
+
+    depth = per_depth else (repeat_names.size - 1)
     if depth < fixed_depth { fail error_at(input, sign_offset, :change_outside_time) }
     ramp.changes.grow_to(depth + 1, 0)
     if ramp.changes[depth] != 0 or zero_depths.has(depth) {

@@ -97,6 +97,7 @@ fn examples(reason: Reason) -> List<Text> {
       "1x ROUNDS(1x set(for 5s(1s a, 1s b ^Between round)))",
       "2x Round(2x(2x rep(1s a @ 1+1 ^per round)))",
     ]
+    :value_is_range => ["2x(1s a @ 1^-2)", "2x(1s a @ 1 + ^-2)", "1x(1s a, 1s b @ 8 ^- 12 between)"]
   }
 }
 

@@ -146,6 +146,7 @@ fn Writer.write_amount(edit self, amount: Amount, quantity: Quantity, names: [Te
   @write_number(amount.first, quantity)
   var depths = List.filled_by(names.size, depth => depth)
   @rng.shuffle(edit depths)
+  var is_first = true
   for depth in depths {
     change = amount.changes[depth]
     is_barred = is_hidden(names, depth) or (quantity == :duration and depth < @fixed)
@@ -159,7 +160,9 @@ fn Writer.write_amount(edit self, amount: Amount, quantity: Quantity, names: [Te
 
     @write(if is_minus { "-" } else { "+" })
     @write_number(if is_minus { -change } else { change }, quantity)
-    if depth < names.size - 1 or @rng.chance(0.3) {
+    is_like_range = quantity == :value and is_first and 0 < amount.first < -i128(change)
+    is_first = false
+    if depth < names.size - 1 or is_like_range or @rng.chance(0.3) {
       @write_apart(@one_of(["per", "Per", "PER"]))
       @write_apart(names[depth])
     }
