@@ -63,6 +63,27 @@ test "a name can have between in quotes, or inside a word" {
   expect totals("3x(1m on, 10s betweenness)") == (6, 210s)
 }
 
+test "in between is refused at its b, as one word or two" {
+  (text, column) = each(
+    ("3x set(1m on, 30s rest inbetween sets)", 26),
+    ("3x set(1m on, 30s rest IN between sets)", 27),
+    ("10s InBetween_sets", 7),
+  )
+
+  expect refusal(text) is some(error) and (error.line, error.column) == (1, column)
+}
+
+test "a name can end with in if it's quoted or joined, or between doesn't come next" {
+  name = each(`"breathe in"`, "check-in", "breathe in @ 5")
+  expect totals("3x(1m on, 4s {name} between)") == (5, 188s)
+  expect totals(`3x(1m on, 4s "inbetween")`) == (6, 192s)
+  expect totals("3x(1m on, 4s breathe in)") == (6, 192s)
+}
+
+test "any other word before between is part of the name" {
+  expect parse("3x set(1m on, 30s rest only between sets)").step(1)?.name == "rest only"
+}
+
 table Word    | text: Str {
   on          | "on"
   set         | "set"
