@@ -96,6 +96,9 @@ table Word    | text: Str {
   between     | "between"
   betweenness | "betweenness"
   inbetween   | "inbetween"
+  inbetweener | "inbetweener"
+  inward      | "in"
+  begin       | "begin"
 }
 
 table Gap    | text: Str | joins: Bool {
@@ -127,13 +130,19 @@ fn spell(name: [Piece]) -> Text {
   text
 }
 
-// Where the first word starts that the name can only have in quotes.
-fn hidden_keyword(name: [Piece], has_change: Bool) -> Int? {
+// Where the first keyword starts that the name can only have in quotes. If `is_rest`, then a space
+// and `between` come next.
+fn hidden_keyword(name: [Piece], has_change: Bool, is_rest: Bool) -> Int? {
   for index, piece in name {
     next_gap = name.get(index + 1)?.gap else Gap.space
     is_joined = (index > 0 and piece.gap.joins) or next_gap.joins or next_gap == :trailing
-    if (piece.word == :per and has_change) or (piece.word == :between and is_joined) {
-      return spell(name[..=index]).size - piece.word.text.size
+    end = spell(name[..=index]).size
+    match piece.word {
+      :per if has_change => return end - "per".size
+      :between if is_joined => return end - "between".size
+      :inbetween => return end - "between".size
+      :inward if is_rest and index == name.size - 1 and not is_joined => return end + " ".size
+      else => {}
     }
   }
 
@@ -150,6 +159,8 @@ const settings: List<Text> = [
   "3x set(2x(^))",
   "1x set(1x(^ @ 8+1 per set))",
   "2x set(1x(1s+1s a, ^ between))",
+  "2x set(2x(1s a, ^ between rounds))",
+  "2x set(2x(1s a, ^ @ 8 between))",
   "2x set(3x(1s a,\n(^ @ 8), 1s+1s b))",
 ]
 
@@ -165,7 +176,8 @@ fn check_name(name: [Piece], setting: Str, change: Str) {
   if words.any(word => word.lower_ascii() == "between") { return }
 
   text = setting.replace("^", "30s{change} {spell(name)}")
-  if hidden_keyword(name, has_change: change != "") is some(offset) {
+  is_rest = setting.contains("^ between")
+  if hidden_keyword(name, has_change: change != "", is_rest) is some(offset) {
     opening = "{setting.cut('^').0}30s{change} "
     expect (text, refusal(text)?.offset) == (text, some(opening.size + offset))
   } else {
