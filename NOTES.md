@@ -20,6 +20,7 @@
 - Whitespace is ASCII, so a no-break space or a byte order mark outside quotes is refused.
 - An unquoted step name is refused for the word `per` if the step's duration has a change, even of zero, and for the word `between` if it's joined to another word or has an underscore after it, in a repeat or not. A change in the step's value doesn't count, and a repeat's name may have either word.
 - Those two words count in any case, and a hyphen or an underscore parts words as a space does. They're refused even in a repeat of one round, and the error points at the word's first letter.
+- `inbetween` is refused wherever a joined `between` is. `between` is also refused straight after an unquoted name whose last word is `in`, with no hyphen or underscore on it, so `check-in between` and `breathe in @ 5 between` are accepted. Both count in any case, and the error points at the `b`.
 - Where `between rounds` is refused for a round further out, a repeat is called round if it has no name, or is named `round` or `rounds` in any case. That holds even in a repeat of one round, and the error points at `between`.
 - Where a word is refused for meaning a repeat with no name, the one that I named round has to be outside that repeat, and not only outside the step. That holds even in a repeat of one round, and the error points at the `per` or `between`.
 - The `s` or `es` after a repeat's name is lower case, and either can follow any name. A repeat with no name is named `round`, so `between round` fits it. The word `rounds`, in any case, is never looked up as a name.

@@ -27,7 +27,7 @@ fn main() {
 | Write | For |
 |-|-|
 | `30s on`, `1m30s warm up`, `0.25s flash` | A step: a duration and a name. The units are `d`, `h`, `m`, `s`, `ms` and `us`, or words such as `min` and `seconds`. |
-| `5m "zone 2"` | A name with digits, punctuation or the word `between`, as in `in-between`. The word `per` needs quotes too if the step's duration has a change. A name in quotes is always just a name. |
+| `5m "zone 2"` | A name with digits, punctuation or the word `between`, as in `in-between` or `inbetween`. The word `per` needs quotes too if the step's duration has a change, and so does a last word `in` before `between`, as in `4s "breathe in" between`. A name in quotes is always just a name. |
 | `30s on / 15s off, 1m walk` | One thing after another. `/` and `,` both mean "then". Only `between` marks a rest between rounds. |
 | `4x(30s on / 15s off)` | A repeat, with `x` or `×`. Brackets with no count only group. |
 | `for 20m(1m jog, 90s walk)` | A timed repeat, which runs rounds until its time is up, and cuts short the step that's running then. |
@@ -50,6 +50,8 @@ Durations and values can climb or fall, but a repeat's number of rounds can't, a
 After `between` you can write the name of a repeat that the step is in, whether counted or timed, as in `2x pass(3x lap(1m run, 20s walk between laps), 5m cool between passes)`. The rest is left out in that repeat's last round. It can change and have a value, as in `30s+10s rest @ 5 between sets`.
 
 The name may stand as it is, or with `s` or `es` added. **No other plural is known,** so for a repeat called `rally`, write `between rally` and not `between rallies`. Capitals have to match. If the word fits two repeats, it means the nearer one. A word that fits none is refused, and so is any further word after it.
+
+`rest in between sets` is refused, so leave out the `in`. **Any other word before `between` is part of the step's name,** so `rest only between sets` is a step named "rest only".
 
 Put the rest directly in the repeat that it names. `3x set(4x(30s on, 2m rest between sets))` is refused, since it would rest 8 times in 3 sets. Write `3x set(4x(30s on), 2m rest between sets)`. A rest can only name a repeat further out where it still happens one time fewer than the rounds: if that repeat has one round, or if only `1x` repeats are in the way. It's then read as if it came after their brackets. A repeat called round can't be named from further in.
 

@@ -36,6 +36,7 @@ pub table Reason        | message: Str {
   repeat_is_further_out | `move this rest out to the end of that repeat, or write just "between"`
   ambiguous_round       | "a repeat with no name is a round too: name the inner one, as in 3x round(4x rep(…)), and use the name that you mean"
   value_is_range        | `there are no ranges: write one number, or give a real fall a "per", as in @ 20-30 per round`
+  in_before_between     | `leave out "in", as in 10s rest between, or quote the name, as in 4s "breathe in" between`
 }
 
 // Why a text was refused, and where. `offset` counts bytes from 0, and `line` and `column` count

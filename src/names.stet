@@ -40,6 +40,14 @@ fn read_words(edit input: Scanner, has_change: Bool) -> Text {
     words.push(word)
   }
 
+  // "30s rest in between" would silently be a step named "rest in".
+  if words.last() is some(last)
+      and last.equals_no_case_ascii("in")
+      and is_at_keyword(input, "between") {
+    _ = input.skip_to_token()
+    fail error_here(input, :in_before_between)
+  }
+
   words.join(" ")
 }
 
@@ -59,6 +67,10 @@ fn refuse_keywords(input: Scanner, word: Str, has_change: Bool) {
 
     if part.equals_no_case_ascii("between") and part.size < word.size {
       fail error_at(input, offset, :joined_between)
+    }
+
+    if part.equals_no_case_ascii("inbetween") {
+      fail error_at(input, offset + "in".size, :joined_between)
     }
 
     if part.size == rest.size { return }

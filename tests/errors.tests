@@ -71,6 +71,7 @@ fn examples(reason: Reason) -> List<Text> {
       "2x(1s a, 1s b ^between-rounds)",
       "1s é-^BETWEEN",
       "1x(1s a_^between_b between)",
+      "1s é-In^between",
     ]
     :no_time => ["^for 0s(1s a)", "2x(1s a, ^Within 0m 0s lap(0s b))"]
     :rounds_take_no_time => [
@@ -98,6 +99,7 @@ fn examples(reason: Reason) -> List<Text> {
       "2x Round(2x(2x rep(1s a @ 1+1 ^per round)))",
     ]
     :value_is_range => ["2x(1s a @ 1^-2)", "2x(1s a @ 1 + ^-2)", "1x(1s a, 1s b @ 8 ^- 12 between)"]
+    :in_before_between => ["2x set(1s a, 1s b in ^between sets)", "1x(1s a, 1s IN ^Between)"]
   }
 }
 
