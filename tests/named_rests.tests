@@ -107,6 +107,26 @@ test "a rest that would happen several times in a round of its repeat is refused
   expect totals("3x set(4x(30s on), 2m rest between sets)") == (14, 600s)
 }
 
+test "a rest that names a repeat further out is refused, whatever the counts and times" {
+  (text, column) = each(
+    ("3x set(1x(1m on, 30s+10s rest between sets))", 39),
+    ("for 3m set(4x(30s on, 2m rest between sets))", 39),
+    ("for 5m set(4x(30s on, 2m rest between sets))", 39),
+    ("1x set(4x(30s on, 2m rest between sets))", 35),
+  )
+
+  expect refusal(text) is some(error)
+    and (error.reason, error.line, error.column) == (:repeat_is_further_out, 1, column)
+
+  expect totals("3x set(1x(1m on), 30s+10s rest between sets)") == (5, 250s)
+}
+
+test "the message for that says to move the rest out, and doesn't offer a bare between" {
+  expect refusal("3x set(4x(30s on, 2m rest between sets))") is some(error)
+    and "{error}".contains("move this rest out")
+    and not "{error}".contains("between")
+}
+
 test "a rest can name a repeat further out, if those inside it have one round" {
   count = each("3x", "for 200s", "within 200s")
   rest = "30s+10s per set rest @ 5+1 per set between sets"
