@@ -1,5 +1,5 @@
 // Checks rests that name their repeat, as in "2m rest between sets".
-import repeats { Error, Level, Step, parse }
+import repeats { Error, Level, Reason, Step, parse }
 import ./errors { error_after, refusal }
 
 fn totals(text: Str) -> (Int, Duration) {
@@ -192,28 +192,20 @@ fn nest(layers: [Layer], depth: Int, rest: Str) -> Text {
   text
 }
 
-// Whether a rest in all of these layers may name the one at `depth`.
-fn may_name(layers: [Layer], depth: Int, rest: Str) -> Bool {
-  if depth == layers.size - 1 { return true }
-  if layers[depth].title == :unnamed { return false }
-  layers[depth + 1..].all(layer => layer.count == :one)
-    or parse(nest(layers, depth, rest)).step(depth)?.levels[depth].rounds == 1
-}
-
-test "a word means the nearest repeat that it fits, or is refused" (layers: Layers) {
-  rest = "3s rest @ 5 between"
+test "a rest is accepted just in the nearest repeat that its word fits" (layers: Layers) {
+  rest = "3s+1s rest @ 5+1 between"
   for word in Title.all.flat_map(title => title.words.words().list()) {
-    text = nest(layers, layers.size - 1, "{rest} {word}")
-    before = "{text.cut_text(rest).0}{rest} "
-    depth = layers.find_last_where(layer => layer.title.words.words().has(word)) else {
-      expect (text, refusal(text)) == (text, some(error_after(before, :words_after_between)))
-      continue
-    }
-
-    if may_name(layers, depth, rest) {
-      expect steps(text) == steps(nest(layers, depth, rest))
-    } else {
-      expect (text, refusal(text)) == (text, some(error_after(before, :repeat_is_further_out)))
+    // The rest goes in each layer in turn, and can only name that one or one around it.
+    for depth in 0..layers.size {
+      text = nest(layers, depth, "{rest} {word}")
+      before = "{text.cut_text(rest).0}{rest} "
+      named = layers[..=depth].find_last_where(layer => layer.title.words.words().has(word))
+      if named == depth {
+        expect steps(text) == steps(nest(layers, depth, rest))
+      } else {
+        reason: Reason = if named is none { :words_after_between } else { :repeat_is_further_out }
+        expect (text, refusal(text)) == (text, some(error_after(before, reason)))
+      }
     }
   }
 }
