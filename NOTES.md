@@ -1,8 +1,5 @@
 # Notes
 
-## Open questions
-- **What should a rest do if it names a repeat further out, as in `3x set(4x(30s on, 2m rest between sets))`?** Left out only in the last set, it would happen 8 times for 3 sets, which breaks rule 3. So for now it's refused, and I'm told to move it out, as in `3x set(4x(30s on), 2m rest between sets)`. It could be moved out for me instead, or rule 3 could change.
-
 ## Rules that must always hold
 1. The step that I look up, by position or by time, is the one that I'd find by writing the whole routine out, with the same round numbers.
 2. At every moment of a routine exactly one step is running, and the time remaining counts down to its end.
@@ -24,8 +21,8 @@
 - Where `between rounds` is refused for a round further out, a repeat is called round if it has no name, or is named `round` or `rounds` in any case. That holds even in a repeat of one round, and the error points at `between`.
 - Where a word is refused for meaning a repeat with no name, the one that I named round has to be outside that repeat, and not only outside the step. That holds even in a repeat of one round, and the error points at the `per` or `between`.
 - The `s` or `es` after a repeat's name is lower case, and either can follow any name. A repeat with no name is named `round`, so `between round` fits it. The word `rounds`, in any case, is never looked up as a name.
-- A rest may name a repeat further out only where that keeps rule 3: if that repeat has one round, or if every repeat from there in to the rest is a `1x`. A timed one never counts as a `1x`, since the rest would be part of its time. Nor may the repeat that's named be called round, since `between rounds` can't mean it. Otherwise the error points at the name.
-- Such a rest has to go last in each of those repeats, and a lookup gives it no round for the inner ones. A change with no `per` still goes with the nearest repeat, so it has no effect.
+- The message for a rest that names a repeat further out says to move it out, and never offers a bare `between`, which would give different rests.
+- A rest in brackets that only group is refused, and the error points at the step.
 - A quoted name is kept as it's written. It can't be empty or contain a double quote.
 - An empty routine, empty brackets and a trailing separator are refused.
 - A change outside any repeat is refused, and so are two changes for the same repeat, as in `1m+30s+5s`, even if one is zero.

@@ -47,13 +47,13 @@ Durations and values can climb or fall, but a repeat's number of rounds can't, a
 
 ### Rests that name their repeat
 
-After `between` you can write the name of a repeat that the step is in, whether counted or timed, as in `2x pass(3x lap(1m run, 20s walk between laps), 5m cool between passes)`. The rest is left out in that repeat's last round. It can change and have a value, as in `30s+10s rest @ 5 between sets`.
+After `between` you can write the name of the repeat that the step is in, whether counted or timed, as in `2x pass(3x lap(1m run, 20s walk between laps), 5m cool between passes)`. The rest is left out in that repeat's last round. It can change and have a value, as in `30s+10s rest @ 5 between sets`.
 
 The name may stand as it is, or with `s` or `es` added. **No other plural is known,** so for a repeat called `rally`, write `between rally` and not `between rallies`. Capitals have to match. If the word fits two repeats, it means the nearer one. A word that fits none is refused, and so is any further word after it.
 
 `rest in between sets` is refused, so leave out the `in`. **Any other word before `between` is part of the step's name,** so `rest only between sets` is a step named "rest only".
 
-Put the rest directly in the repeat that it names. `3x set(4x(30s on, 2m rest between sets))` is refused, since it would rest 8 times in 3 sets. Write `3x set(4x(30s on), 2m rest between sets)`. A rest can only name a repeat further out where it still happens one time fewer than the rounds: if that repeat has one round, or if only `1x` repeats are in the way. It's then read as if it came after their brackets. A repeat called round can't be named from further in.
+A rest goes directly in the repeat that it names. If it names one further out, it's refused at the name, whatever the counts and times. So in place of `3x set(4x(30s on, 2m rest between sets))`, write `3x set(4x(30s on), 2m rest between sets)`.
 
 ### Timed repeats
 

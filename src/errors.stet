@@ -33,7 +33,7 @@ pub table Reason        | message: Str {
   round_does_not_fit    | "the first round takes longer than this time"
   time_changes          | "a repeat's time can't change"
   change_outside_time   | "a duration in a timed repeat can't change with a repeat outside that one"
-  repeat_is_further_out | `move this rest out to the end of that repeat, or write just "between"`
+  repeat_is_further_out | "move this rest out to the end of the repeat that it names"
   ambiguous_round       | "a repeat with no name is a round too: name the inner one, as in 3x round(4x rep(…)), and use the name that you mean"
   value_is_range        | `there are no ranges: write one number, or give a real fall a "per", as in @ 20-30 per round`
   in_before_between     | `leave out "in", as in 10s rest between, or quote the name, as in 4s "breathe in" between`

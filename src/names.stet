@@ -97,44 +97,34 @@ pub fn eat_per(edit input: Scanner, repeat_names: [RepeatName]) -> Size? {
   depth
 }
 
-// Consumes "between", "between rounds" or a phrase such as "between sets", and returns the depth of
-// the repeat that it means. `can_reach` says whether a rest here can belong to one further out.
-pub fn eat_between(
-  edit input: Scanner,
-  repeat_names: [RepeatName],
-  can_reach: fn(Size) -> Bool,
-) -> Int? {
+// Consumes "between", "between rounds" or a phrase such as "between sets", if one comes next. It
+// has to mean the nearest repeat.
+pub fn eat_between(edit input: Scanner, repeat_names: [RepeatName]) -> Bool {
   _ = input.skip_to_token()
   start = input.offset()
-  if not eat_keyword(edit input, "between") { return none }
+  if not eat_keyword(edit input, "between") { return false }
 
   _ = input.skip_to_token()
   name_offset = input.offset()
   nearest = repeat_names.size - 1
-  var meant = nearest
   if eat_keyword(edit input, "rounds") {
     // This belongs to the nearest repeat, but "rounds" would name the one further out.
     if repeat_names.find_last_where(is_called_round) is some(depth) and depth < nearest {
       fail error_at(input, start, :round_is_further_out)
     }
-
-    if hides_named_round(repeat_names) { fail error_at(input, start, :ambiguous_round) }
   } else if eat_word(edit input) is some(word) {
     // "dribble between cones" isn't a rest at all.
     depth = repeat_names.find_last_where(name => is_name_or_plural(word, name_or_round(name)))
       else fail error_at(input, name_offset, :words_after_between)
 
-    // "between round" mustn't mean a repeat that "between rounds" can't.
-    if depth < nearest and (is_called_round(repeat_names[depth]) or not can_reach(depth)) {
-      fail error_at(input, name_offset, :repeat_is_further_out)
-    }
-
-    if hides_named_round(repeat_names[..=depth]) { fail error_at(input, start, :ambiguous_round) }
-    meant = depth
+    if depth < nearest { fail error_at(input, name_offset, :repeat_is_further_out) }
+  } else {
+    return true
   }
 
+  if hides_named_round(repeat_names) { fail error_at(input, start, :ambiguous_round) }
   if is_at_word(edit input) { fail error_here(input, :words_after_between) }
-  meant
+  true
 }
 
 fn is_name_or_plural(word: Str, repeat_name: Str) -> Bool {

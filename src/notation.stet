@@ -12,9 +12,6 @@ import ./timed { TimeLimit }
 // A step, and the byte offset at which it's written.
 data WrittenStep { action: Action, offset: Size }
 
-// A step that goes between the rounds of the repeat at `depth`, which is -1 if it's in none.
-data WrittenRest { step: WrittenStep, depth: Int }
-
 // The rounds of each timed repeat that's been counted, by the byte offset at which it's written.
 type Counted = Map<Size, RoundCount>
 
@@ -39,23 +36,22 @@ fn read_items(
   edit body: Sequence,
   repeat_names: [RepeatName],
   edit counted: Counted,
-) -> List<WrittenRest> {
+) -> List<WrittenStep> {
   max_depth max_nesting + 1
   claim input.remaining() <= old input.remaining()
 
-  var rests = List<WrittenRest>()
+  var rests = List<WrittenStep>()
   loop {
     read_item(edit input, edit body, edit rests, repeat_names, edit counted)
     if not (input.eat_token(",") or input.eat_token("/")) { return rests }
   }
 }
 
-// Adds one item to `body`, or to `rests` if it's a rest between rounds. The rests that end a repeat
-// go there too, if they name one further out.
+// Adds one item to `body`, or to `rests` if it's a rest between rounds.
 fn read_item(
   edit input: Scanner,
   edit body: Sequence,
-  edit rests: List<WrittenRest>,
+  edit rests: List<WrittenStep>,
   repeat_names: [RepeatName],
   edit counted: Counted,
 ) {
@@ -63,7 +59,6 @@ fn read_item(
 
   next = input.skip_to_token()
   offset = input.offset()
-  var outer_rests = List<WrittenRest>()
   if next == '(' {
     grouped_rests = read_group(edit input, edit body, repeat_names, edit counted)
     refuse_rests(input, grouped_rests)
@@ -74,22 +69,13 @@ fn read_item(
       body.round_counts,
       body.fixed_depth,
       repeat_names,
-      edit outer_rests,
       edit counted,
     )
     body.add_repeat(repeat) catch reason { fail error_at(input, offset, reason) }
   } else if eat_time_limit(edit input) is some(limit) {
     rounds = count_rounds(edit input, limit, offset, body.round_counts, repeat_names, edit counted)
     depth = body.round_counts.size
-    repeat = read_repeat(
-      edit input,
-      rounds,
-      body.round_counts,
-      depth,
-      repeat_names,
-      edit outer_rests,
-      edit counted,
-    )
+    repeat = read_repeat(edit input, rounds, body.round_counts, depth, repeat_names, edit counted)
     {
       if limit.needs_whole_rounds {
         body.add_repeat(repeat)
@@ -101,23 +87,11 @@ fn read_item(
     }
   } else {
     step = WrittenStep { action: read_action(edit input, repeat_names, body.fixed_depth), offset }
-    if eat_between(edit input, repeat_names, depth => can_reach(body, depth)) is some(depth) {
-      return rests.push(WrittenRest { step, depth })
-    }
-
+    if eat_between(edit input, repeat_names) { return rests.push(step) }
     add_step(input, edit body, step)
   }
 
   refuse_rests(input, rests)
-  rests = outer_rests
-}
-
-// Whether a rest that ends `body` would happen one time fewer than the rounds of the repeat at
-// `depth`, further out. A repeat inside that one would multiply it, or count it in its own time.
-fn can_reach(body: Sequence, depth: Size) -> Bool {
-  counts = body.round_counts
-  counts.get(depth) == 1
-    or (body.fixed_depth <= depth < counts.size and counts[depth + 1..].all(rounds => rounds == 1))
 }
 
 // Reads items as `read_items` does, but in brackets.
@@ -126,7 +100,7 @@ fn read_group(
   edit body: Sequence,
   repeat_names: [RepeatName],
   edit counted: Counted,
-) -> List<WrittenRest> {
+) -> List<WrittenStep> {
   if not input.eat_token("(") { fail error_here(input, :expected_bracket) }
   bracket_offset = input.offset() - 1
   rests = read_items(edit input, edit body, repeat_names, edit counted)
@@ -168,9 +142,7 @@ fn count_rounds(
   if body.is_empty() { refuse_rests(input, rests) }
   input = start
 
-  own_rests =
-    rests.filter_map(rest => if rest.depth == depth { some(rest.step.action.micros) } else { none })
-  rounds = limit.count_rounds(depth, body, own_rests) catch reason {
+  rounds = limit.count_rounds(depth, body, rests.map(rest => rest.action.micros)) catch reason {
     fail error_at(input, offset, reason)
   }
 
@@ -179,15 +151,13 @@ fn count_rounds(
 }
 
 // Reads what follows a count such as 3x, or a time. The brackets are required, since it's not clear
-// how much of "4x 30s on / 15s off" is repeated. Rests that name a repeat further out go in
-// `outer_rests`.
+// how much of "4x 30s on / 15s off" is repeated.
 fn read_repeat(
   edit input: Scanner,
   rounds: RoundCount,
   outer_counts: [Int],
   fixed_depth: Size,
   outer_names: [RepeatName],
-  edit outer_rests: List<WrittenRest>,
   edit counted: Counted,
 ) -> Repeat {
   require fixed_depth <= outer_counts.size
@@ -199,12 +169,8 @@ fn read_repeat(
 
   // With one round the rests never happen, so they can't be negative or too long.
   var between = Sequence.new(outer_counts + [rounds - 1], fixed_depth)
-  for rest in take rests {
-    if rest.depth < outer_counts.size {
-      outer_rests.push(rest)
-    } else if rounds > 1 {
-      add_step(input, edit between, take rest.step)
-    }
+  if rounds > 1 {
+    for rest in take rests { add_step(input, edit between, rest) }
   }
 
   Repeat { name: name_or_round(name), rounds, body, between }
@@ -274,6 +240,6 @@ fn add_step(input: Scanner, edit steps: Sequence, take step: WrittenStep) {
   steps.add_step(take step.action) catch reason { fail error_at(input, step.offset, reason) }
 }
 
-fn refuse_rests(input: Scanner, rests: [WrittenRest]) {
-  if rests.first() is some(rest) { fail error_at(input, rest.step.offset, :misplaced_between) }
+fn refuse_rests(input: Scanner, rests: [WrittenStep]) {
+  if rests.first() is some(rest) { fail error_at(input, rest.offset, :misplaced_between) }
 }

@@ -79,8 +79,13 @@ fn check_timed_repeats() {
 
 fn check_named_rests() {
   rests = ", 1s rest between sets".repeat(million / 4)
-  deep = repeats.parse("3x set({"1x lap(".repeat(63)}1s on{rests}{")".repeat(64)}")
-  check(deep.step_count == 3 + million / 2, "many rests that name a repeat 64 levels out")
+  deep = repeats.parse("{"1x lap(".repeat(63)}3x set(1s on{rests}{")".repeat(64)}")
+  check(deep.step_count == 3 + million / 2, "many rests that name their repeat, 64 levels in")
+  check(
+    refusal("3x set({"1x lap(".repeat(63)}1s on{rests}{")".repeat(64)}")?.reason
+      == :repeat_is_further_out,
+    "many rests that name a repeat 64 levels out",
+  )
 
   name = "a".repeat(million)
   long = repeats.parse("3x {name}(1s on, 1s rest between {name}es)")

@@ -92,6 +92,8 @@ fn examples(reason: Reason) -> List<Text> {
       "2x set(for 5s(1s a, 1s b between ^set))",
       "within 1m pass(1x(2x lap(1s a, 1s b between ^passes)))",
       "2x(1x rep(1s a, 1s b between ^round))",
+      "2x set(1x(1s a, 1s b between ^sets), 1s c)",
+      "1x set(within 5s(1s a, 1s b between ^sets, 1s c between))",
     ]
     :ambiguous_round => [
       "2x round(2x(1s a, 1s b ^between rounds))",

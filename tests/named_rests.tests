@@ -127,34 +127,6 @@ test "the message for that says to move the rest out, and doesn't offer a bare b
     and not "{error}".contains("between")
 }
 
-test "a rest can name a repeat further out, if those inside it have one round" {
-  count = each("3x", "for 200s", "within 200s")
-  rest = "30s+10s per set rest @ 5+1 per set between sets"
-  expect steps("{count} set(1x lap(1x(30s on, {rest}), 9s never between), 5s ready between)")
-    == steps("{count} set(1x lap(1x(30s on)), {rest}, 5s ready between)")
-
-  expect totals("3x set(1x(30s on, 2m+1m rest between sets))") == (5, 330s)
-}
-
-test "a rest that names a repeat of one round never happens, wherever it is" {
-  count = each("4x", "for 150s", "within 150s")
-  expect steps("1x set({count}(30s on, 2m rest between sets, 10s off between))")
-    == steps("1x set({count}(30s on, 10s off between))")
-}
-
-test "a rest that names a repeat further out has to go last in each of them" {
-  text = each(
-    "3x set(1x(1s a, ^1s b between sets, 1s c))",
-    "3x set(1x(1s a, ^1s b between sets), 1s c)",
-    "3x set(1x(1s a, ^1s b between sets), 1x(1s c, 1s d between sets))",
-    "3x set(1s a, ^1s b between, 1x(1s c, 1s d between sets))",
-    "3x set(1s a, 1x(^1s b between sets))",
-    "3x set((1x(1s a, ^1s b between sets)))",
-  )
-
-  expect refusal(text.replace("^", "")) == error_after(text.cut('^').0, :misplaced_between)
-}
-
 // Each name is listed with the words that fit it.
 table Title | text: Str | words: Str {
   unnamed   | ""        | "round roundes"
