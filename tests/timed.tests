@@ -54,6 +54,19 @@ test "the step that's blamed is the first to fall below zero" {
   }
 }
 
+test "a negative rest is blamed ahead of a step in the round after it" {
+  (text, column) = each(
+    ("for 1h(20s-10s on, 10s-10s rest between)", 20),
+    ("within 1h(20s-10s on, 10s-10s rest between)", 23),
+    ("for 1h(20s-10s on, 30s-10s rest between)", 8),
+  )
+
+  expect refusal(text) is some(error)
+    and (error.reason, error.line, error.column) == (:negative_duration, 1, column)
+
+  expect totals("for 40s(20s-10s on, 10s-10s rest between)") == (3, 40s)
+}
+
 test "for cuts short the step that's running when its time is up" {
   text = "5m warm up, for 11m(1m jog, 2m walk), 5m cool down"
   expect totals(text) == (10, 21m)
