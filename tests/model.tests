@@ -2,6 +2,7 @@
 // with the package, and reaches it only through a routine's text.
 import random { Rng }
 import repeats { Level, Reason, Routine }
+import ./errors { refusal }
 import ./plan {
   Amount, Block, Drill, Limit, Plan, is_hidden, pick, repeat_names, spell, step_names,
 }
@@ -264,4 +265,50 @@ test "random timed repeats agree too, and are often accepted or refused for each
 
   reasons: List<Reason> = [:negative_duration, :too_long, :rounds_take_no_time, :round_does_not_fit]
   for reason in reasons { expect outcomes.count(faults => faults == [reason]) >= 25 }
+}
+
+// A step that falls below zero within a few rounds of the outermost repeat, or stays as it is. It's
+// in `depth` repeats.
+fn draw_rung(edit rng: Rng, name: Str, depth: Size, is_between: Bool) -> Plan {
+  changes = List.filled_by(depth, level => if level == 0 { -rng.below(3) } else { rng.below(2) })
+  micros = Amount { first: rng.below(7), changes }
+  :drill(Drill { name, micros, value: none, is_between })
+}
+
+fn draw_ladder(edit rng: Rng, limit: Limit) -> Block {
+  inner = Block {
+    name: "rep",
+    rounds: 1 + rng.below(3),
+    plans: [draw_rung(edit rng, "step_b", 2, false), draw_rung(edit rng, "step_c", 2, true)],
+  }
+
+  var plans: List<Plan> = [draw_rung(edit rng, "step_a", 1, false)]
+  if rng.chance(0.5) { plans.insert(rng.below(2), :repeat(inner)) }
+  for name in ["step_d", "step_e"].first_items(rng.below(3)) {
+    plans.push(draw_rung(edit rng, name, 1, true))
+  }
+
+  Block { name: "set", rounds: 1, plans, limit }
+}
+
+test "a ladder is refused for a step in its earliest round that has a negative one" (seed: u32) {
+  var rng = random.new(seed)
+  for _ in 0..20 {
+    limit = Limit { is_within: rng.chance(0.5), micros: 1 + rng.below(100) }
+    ladder = draw_ladder(edit rng, limit)
+    if check_plans(edit rng, [:repeat(ladder)]) != [:negative_duration] { continue }
+
+    var ignored = Set<Reason>()
+    lines = write_rounds(ladder, count_rounds(ladder, limit, [], edit ignored), [], edit ignored)
+    negative = lines.filter(line => line.micros < 0)
+    earliest = negative.filter(line => line.levels[0] == negative[0].levels[0])
+
+    // The first name after the error is that of the step that's blamed.
+    text = spell([:repeat(ladder)], edit rng)
+    error = refusal(text) else panic("{text} was accepted")
+    blamed = text[error.offset..].cut_text("step_").1 else panic("{text} has no step at {error}")
+    if not earliest.any(line => "step_{blamed}".starts_with(line.name)) {
+      panic("{text} was refused at {error}, and not for {earliest[0].name}")
+    }
+  }
 }
