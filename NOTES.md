@@ -33,7 +33,7 @@
 - A change in a repeat's time is refused at its sign, even if it's zero. So is a change in a step's duration that's `per` a repeat outside a timed one that the step is in.
 - A timed repeat is checked as the counted one with as many rounds would be, including the part that's cut off. But only what really runs counts toward the totals of what's around it.
 - A timed repeat's first round is always checked, so a `within` whose first round both has a fault and doesn't fit is refused for that fault.
-- A falling ladder is refused for a step in the first round that has a negative one, if that round begins. To see whether a round fits in a `within`, its steps are added up as they stand, even a negative one.
+- A timed ladder is refused for a step in its earliest round that has a negative one, if that round begins, and a rest counts with the round before it. To see whether a round fits in a `within`, its steps are added up as they stand, even a negative one.
 - Once the time is up, a negative rest can't win any back, so `for 190s(1m on, 10s-10s rest between)` has 3 rounds and is accepted.
 - Each duration and change as it's written has to fit in a Duration, and each number after an `@` has to be less than 2^64 in size, even one that never takes effect.
 - An error's line and column count from 1. A line ends at a line feed, and a column counts characters, so a tab is one.

@@ -64,7 +64,7 @@ A rest goes directly in the repeat that it names. If it names one further out, i
 
 In a lookup, `rounds` is the number that begin. A repeat that's cut short by one further out still reports the number that it would have had.
 
-A timed repeat is refused if its time is zero, if its rounds never take any time, or if it's a `within` whose first round doesn't fit. A duration inside it can't change `per` a repeat outside it, though a value can. It's also refused for whatever a counted repeat with as many rounds would be, even in the part that's cut off. So `for 95s(30s-5s on)` is accepted, but `for 2m(30s-5s on)` reaches a negative step.
+A timed repeat is refused if its time is zero, if its rounds never take any time, or if it's a `within` whose first round doesn't fit. A duration inside it can't change `per` a repeat outside it, though a value can. It's also refused for whatever a counted repeat with as many rounds would be, even in the part that's cut off. So `for 95s(30s-5s on)` is accepted, but `for 2m(30s-5s on)` reaches a negative step. The error points at a step in the earliest round that has a negative one, and a rest counts with the round before it.
 
 ## The calls
 
@@ -107,7 +107,7 @@ The claims are in [repeats.stet](repeats.stet), [proved.stet](proved.stet), [src
 - **Which uses of `per` and `between` are refused.** Random names are compared with the same names in quotes, and `between rounds` with a bare `between` in random repeats ([tests/keywords.tests](tests/keywords.tests)). Repeats with no name, inside one named `round`, are compared with the same ones named ([tests/named_rounds.tests](tests/named_rounds.tests)).
 - **Which repeat a name after `between` means, and which names are refused.** Singulars and plurals are tried in random repeats, and compared with a bare `between` in the repeat that they name ([tests/named_rests.tests](tests/named_rests.tests)).
 - **Which values are refused as ranges.** Random pairs of numbers are compared with the same change written with `per` ([tests/ranges.tests](tests/ranges.tests)).
-- **An error's reason, offset, line and column.** Every reason has examples ([tests/errors.tests](tests/errors.tests)).
+- **An error's reason, offset, line and column.** Every reason has examples ([tests/errors.tests](tests/errors.tests)), and the model checks which step is blamed in random falling ladders.
 - **Speed and memory.** The proof that a call ends doesn't say how soon. The tests search routines that are far too long to write out, and [a script](test/large_texts.stet) parses texts of several megabytes.
 
 `stet add` reports 5 loops that may not terminate, because their proofs need the package's claims. A program that says `must terminate` or `must not panic` can still call this package, and then proves what it needs of it ([test/strict_importer.sh](test/strict_importer.sh)).

@@ -146,6 +146,14 @@ fn count_rounds(
     fail error_at(input, offset, reason)
   }
 
+  // The count takes in the round after a negative rest. Building the repeat would check that
+  // round's steps first, though the rest belongs to an earlier one.
+  for rest in rests {
+    if rest.action.micros.first_negative_round(depth, []) < rounds {
+      fail error_at(input, rest.offset, :negative_duration)
+    }
+  }
+
   counted[offset] = rounds
   rounds
 }

@@ -12,7 +12,7 @@ data Round { depth: Size, body: Ramp, rests: [Ramp], all_rests: Ramp }
 
 // Counts the rounds of the repeat at `depth`, given its body as it's built for one round, and the
 // durations of its rests between rounds. The count stops at the first one that would be refused for
-// a negative step, so that building the repeat blames that step.
+// a negative step, so that no later round is blamed.
 pub fn TimeLimit.count_rounds(self, depth: Size, body: Sequence, rests: [Ramp]) -> RoundCount
     fails Reason {
   var all_rests = Ramp {}
