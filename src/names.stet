@@ -83,6 +83,8 @@ pub fn read_repeat_name(edit input: Scanner) -> RepeatName { eat_word(edit input
 
 // Consumes a phrase such as "per set", and returns the depth of the nearest repeat with that name.
 pub fn eat_per(edit input: Scanner, repeat_names: [RepeatName]) -> Size? {
+  claim input.remaining() <= old input.remaining()
+
   _ = input.skip_to_token()
   start = input.offset()
   if not eat_keyword(edit input, "per") { return none }
