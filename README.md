@@ -41,6 +41,12 @@ fn main() {
 
 **`m` always means minutes, and never metres, so `400m run` lasts 400 minutes.** Put a distance in a quoted name, as in `90s "400m run"`. A term can be larger than the unit before it, as in `1m90s`.
 
+A few other wordings are easy to get wrong:
+
+- A value goes before `between`, as in `30s rest @ 5 between sets`. A value's `per` goes after its change, as in `30s on @ 80+5 per set`.
+- `1m 5 second holds` lasts 65s, and is named "holds". For one minute, write `1m "5 second holds"`.
+- A count takes the `x` that follows it, even in `3 Xylophone(30s on)`, which is a repeat named "ylophone".
+
 **There are no ranges, so `@ 150-140` is a fall,** and gives 150, 10, -130 and so on. `@ 140-150` is refused, as is any value above zero whose first change has no `per` and is a fall larger than that value. Write a real fall like that with `per`, as in `@ 20-30 per round`. A duration such as `60s-90s` is always a fall.
 
 Durations and values can climb or fall, but a repeat's number of rounds can't, and nor can its time.
@@ -81,7 +87,7 @@ A routine is refused if a duration would fall below zero in any round, or isn't 
 
 A lookup does a binary search at each level. It took about 0.1 µs for the routine at the top of this page, and under 1 µs for three levels with 10^18 steps.
 
-Memory grows with the text, and not with the rounds. A list of short steps took about 50 bytes for each byte of text, and repeats nested 64 deep took about 500, or 2.7 GB for 5 MB. A timed repeat's rounds are found by a binary search, in about 3 µs. Its text is read once more for each timed repeat around it, so those nested 64 deep took up to about 30 µs for each byte. `parse` sets no limit, so limit the size of text that you don't trust.
+Memory grows with the text, and not with the rounds. A list of short steps took about 50 bytes for each byte of text, and deep nests can take about 760, or 3.8 GB for 5 MB. A timed repeat's rounds are found by a binary search, in about 3 µs. Its text is read once more for each timed repeat around it, so those nested 64 deep took up to about 30 µs for each byte. `parse` sets no limit, so limit the size of text that you don't trust.
 
 ## What's proved
 

@@ -39,6 +39,22 @@ test "m always means minutes, so a distance goes in a quoted name" {
     and step.duration == 90s
 }
 
+test "a name that starts with a number and a unit is part of the duration, unless it's quoted" {
+  expect parse("1m 5 second holds").duration == 65s and first_name("1m 5 second holds") == "holds"
+  expect parse(`1m "5 second holds"`).duration == 1m
+}
+
+test "a count takes the x that follows it, even from a word" {
+  expect parse("3 Xylophone(30s on)").step(2)?.levels[0].name == "ylophone"
+}
+
+test "a value goes before between, and its per goes after its change" {
+  expect parse("2x set(1m on, 30s rest @ 5 between sets)").step(1)?.value == 5
+  expect parse("2x set(1m on, 30s rest between sets @ 5)") fails Error { column: 37, .. }
+  expect parse("2x set(2x(30s on @ 80+5 per set))").step(1)?.value == 80
+  expect parse("2x set(2x(30s on per set @ 80+5))").step(1)?.value == 85
+}
+
 test "keywords and a count's x can be in any case" {
   times = each("x", "X")
   per = each("per", "PER", "pEr")
