@@ -162,6 +162,15 @@ test "a rest between rounds has to end a repeat that has other steps" {
   expect parse(text) fails Error { reason: :misplaced_between, .. }
 }
 
+test "a rest in brackets that only group is refused at the step, even if it names its repeat" {
+  expect parse("3x set(1m on, (30s rest between sets))") fails Error {
+    reason: :misplaced_between,
+    line: 1,
+    column: 16,
+    ..,
+  }
+}
+
 expect parse("3x(1s a, 2s b between sets)") fails Error {
   reason: :words_after_between,
   offset: 22,

@@ -42,6 +42,12 @@ test "between rounds is refused if the round is a repeat further out" {
   expect totals("3x(4x rep(30s on), 1m rest between rounds)") == (14, 480s)
 }
 
+test "the message for that offers both cures, since the writer may have meant either repeat" {
+  expect refusal("3x(4x rep(30s on, 1m rest between rounds))") is some(error)
+    and "{error}"
+      == `line 1, column 27: this repeat isn't the round: write just "between", or move the rest out`
+}
+
 test "between rounds means the nearest repeat if that's the round, or none is" {
   expect totals("3x(4x(30s on, 1m rest between rounds))") == (21, 900s)
   expect totals("3x set(4x rep(30s on, 1m rest between rounds))") == (21, 900s)
@@ -74,7 +80,7 @@ test "in between is refused at its b, as one word or two" {
 }
 
 test "a name can end with in if it's quoted or joined, or between doesn't come next" {
-  name = each(`"breathe in"`, "check-in", "breathe in @ 5")
+  name = each(`"breathe in"`, "check-in", "rest in_", "breathe in @ 5")
   expect totals("3x(1m on, 4s {name} between)") == (5, 188s)
   expect totals(`3x(1m on, 4s "inbetween")`) == (6, 192s)
   expect totals("3x(1m on, 4s breathe in)") == (6, 192s)

@@ -23,6 +23,7 @@ test "a repeat can be named round, if no word could mean another one with no nam
   expect totals("3x round(4x(30s on), 2m rest between rounds)") == (14, 600s)
   expect totals("3x round(4x(30s on, 2m rest between))") == (21, 1440s)
   expect totals("3x round(4x round(30s on, 2m rest between rounds))") == (21, 1440s)
+  expect totals("3x(4x round(30s on, 2m rest between rounds))") == (21, 1440s)
   expect totals("3x round(4x rep(30s+5s per round on))") == (12, 420s)
   expect totals("3x(4x(30s+5s per round on))") == (12, 450s)
 }

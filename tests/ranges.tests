@@ -1,5 +1,5 @@
 // Checks that a value which is written as a range isn't read as a fall.
-import repeats { parse }
+import repeats { Reason, parse }
 import ./errors { refusal }
 
 // No routine here has 100 steps, but a damaged copy of one may have billions.
@@ -11,6 +11,17 @@ fn values(text: Str) -> List<Int?> {
 test "a range is refused at its minus sign" {
   (text, column) = each(("3x(5m tempo @ 140-150)", 18), ("1x(5m tempo @ 140 - 150)", 19))
   expect refusal(text) is some(error) and (error.line, error.column) == (1, column)
+}
+
+test "a range is blamed ahead of a later change, but not of a fault in its own" {
+  (text, reason, column) = each(
+    ("3x(1m on @ 140-150-5)", Reason.value_is_range, 15),
+    ("5m tempo @ 140-150", Reason.change_outside_repeat, 15),
+    ("3x(1m on @ 140-150 per lap)", Reason.unknown_repeat, 24),
+  )
+
+  expect refusal(text) is some(error)
+    and (error.reason, error.line, error.column) == (reason, 1, column)
 }
 
 test "a fall is accepted if it has a per, is no larger than its start, or starts at zero" {

@@ -46,6 +46,15 @@ test "a round that doesn't fit in a within isn't checked" {
   }
 }
 
+test "a fault in the first round of a within is blamed, even if that round doesn't fit" {
+  expect parse("within 1m(2m a, 5x(1s-1s b))") fails Error {
+    reason: :negative_duration,
+    line: 1,
+    column: 20,
+    ..,
+  }
+}
+
 test "the step that's blamed is the first to fall below zero" {
   expect parse("within 1h(30s-4s a, 30s-10s b, 0s+14s c)") fails Error {
     reason: :negative_duration,
@@ -59,6 +68,8 @@ test "a negative rest is blamed ahead of a step in the round after it" {
     ("for 1h(20s-10s on, 10s-10s rest between)", 20),
     ("within 1h(20s-10s on, 10s-10s rest between)", 23),
     ("for 1h(20s-10s on, 30s-10s rest between)", 8),
+    ("2x set(for 1h(20s-10s on, 10s-10s rest between))", 27),
+    ("for 1h(10s on, 20s-10s a between, 0s-10s b between)", 35),
   )
 
   expect refusal(text) is some(error)
@@ -120,6 +131,20 @@ test "a timed repeat's time counts from its own start, each time that it runs" {
   expect describe(last_step(text)) == "10s on, set 3 of 3, round 3 of 3"
 }
 
+test "a value in a timed repeat can change with that repeat and with one outside it" {
+  text = "2x set(for 50s(20s on @ 10+1+100 per set), 10s rest between sets)"
+  expect durations(text) == [20s, 20s, 10s, 10s, 20s, 20s, 10s]
+
+  values: List<Int?> = [10, 11, 12, none, 110, 111, 112]
+  expect List.filled_by(7, position => parse(text).step(position)?.value) == values
+}
+
+test "a for can hold a within" {
+  text = "for 100s(within 50s(20s on), 15s off)"
+  expect durations(text) == [20s, 20s, 15s, 20s, 20s, 5s]
+  expect describe(last_step(text)) == "5s off, round 2 of 2"
+}
+
 test "a repeat that's cut short from further out reports the rounds that it would have had" {
   text = "for 210s set(for 100s(30s on, 15s off), 1m rest between)"
   expect totals(text) == (9, 210s)
@@ -178,6 +203,12 @@ test "a time or a change that makes no sense is refused where it's written" {
   )
 
   expect refusal(text) is some(error) and error.line == 1 and error.column == column
+}
+
+test "a timed repeat needs a step besides its rests" {
+  (text, column) = each(("for 1m(5s rest between)", 8), ("within 1m(5s rest between)", 11))
+  expect refusal(text) is some(error)
+    and (error.reason, error.line, error.column) == (:misplaced_between, 1, column)
 }
 
 test "for and within are ordinary words in names" {
