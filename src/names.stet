@@ -2,13 +2,11 @@
 import scan { Scanner }
 import unicode
 import ./errors { error_at, error_here }
+import ./nest { Heading, Nest }
 
 const joins = ascii_set("-_")
 
-// A repeat's name, or none if it wasn't given one.
-pub type RepeatName = Str?
-
-pub fn name_or_round(name: RepeatName) -> Str { name else "round" }
+pub fn name_or_round(name: Str?) -> Str { name else "round" }
 
 // Reads a step's name, which is either some words or any text in double quotes. `has_change` says
 // whether a change is written in the step's duration.
@@ -79,10 +77,10 @@ fn refuse_keywords(input: Scanner, word: Str, has_change: Bool) {
 }
 
 // Reads the word between a count and its bracket, as in 3x set(…).
-pub fn read_repeat_name(edit input: Scanner) -> RepeatName { eat_word(edit input) }
+pub fn read_repeat_name(edit input: Scanner) -> Str? { eat_word(edit input) }
 
 // Consumes a phrase such as "per set", and returns the depth of the nearest repeat with that name.
-pub fn eat_per(edit input: Scanner, repeat_names: [RepeatName]) -> Size? {
+pub fn eat_per(edit input: Scanner, nest: Nest) -> Size? {
   claim input.remaining() <= old input.remaining()
 
   _ = input.skip_to_token()
@@ -92,39 +90,40 @@ pub fn eat_per(edit input: Scanner, repeat_names: [RepeatName]) -> Size? {
   _ = input.skip_to_token()
   name_offset = input.offset()
   word = eat_word(edit input)
-  depth = repeat_names.find_last_where(name => word == name_or_round(name))
+  depth = nest.repeats.find_last_where(repeat => word == name_or_round(repeat.name))
     else fail error_at(input, name_offset, :unknown_repeat)
 
-  if hides_named_round(repeat_names[..=depth]) { fail error_at(input, start, :ambiguous_round) }
+  if hides_named_round(nest.repeats[..=depth]) { fail error_at(input, start, :ambiguous_round) }
   depth
 }
 
 // Consumes "between", "between rounds" or a phrase such as "between sets", if one comes next. It
 // has to mean the nearest repeat.
-pub fn eat_between(edit input: Scanner, repeat_names: [RepeatName]) -> Bool {
+pub fn eat_between(edit input: Scanner, nest: Nest) -> Bool {
   _ = input.skip_to_token()
   start = input.offset()
   if not eat_keyword(edit input, "between") { return false }
 
   _ = input.skip_to_token()
   name_offset = input.offset()
-  nearest = repeat_names.size - 1
+  nearest = nest.repeats.size - 1
   if eat_keyword(edit input, "rounds") {
     // This belongs to the nearest repeat, but "rounds" would name the one further out.
-    if repeat_names.find_last_where(is_called_round) is some(depth) and depth < nearest {
+    if nest.repeats.find_last_where(is_called_round) is some(depth) and depth < nearest {
       fail error_at(input, start, :round_is_further_out)
     }
   } else if eat_word(edit input) is some(word) {
     // "dribble between cones" isn't a rest at all.
-    depth = repeat_names.find_last_where(name => is_name_or_plural(word, name_or_round(name)))
-      else fail error_at(input, name_offset, :words_after_between)
+    depth = nest.repeats.find_last_where(
+      repeat => is_name_or_plural(word, name_or_round(repeat.name))
+    ) else fail error_at(input, name_offset, :words_after_between)
 
     if depth < nearest { fail error_at(input, name_offset, :repeat_is_further_out) }
   } else {
     return true
   }
 
-  if hides_named_round(repeat_names) { fail error_at(input, start, :ambiguous_round) }
+  if hides_named_round(nest.repeats) { fail error_at(input, start, :ambiguous_round) }
   if is_at_word(edit input) { fail error_here(input, :words_after_between) }
   true
 }
@@ -133,16 +132,17 @@ fn is_name_or_plural(word: Str, repeat_name: Str) -> Bool {
   word.strip_prefix(repeat_name) is some("" | "s" | "es")
 }
 
-fn is_called_round(repeat_name: RepeatName) -> Bool {
-  name = name_or_round(repeat_name)
+fn is_called_round(repeat: Heading) -> Bool {
+  name = name_or_round(repeat.name)
   name.equals_no_case_ascii("round") or name.equals_no_case_ascii("rounds")
 }
 
 // Whether the last of these repeats has no name, and one around it was given the name round. A word
 // that fits the last one was then most likely meant for the other.
-fn hides_named_round(repeat_names: [RepeatName]) -> Bool {
-  repeat_names.last() is some(none)
-    and repeat_names.any(name => name is not none and is_called_round(name))
+fn hides_named_round(repeats: [Heading]) -> Bool {
+  repeats.last() is some(last)
+    and last.name is none
+    and repeats.any(repeat => repeat.name is not none and is_called_round(repeat))
 }
 
 pub fn eat_keyword(edit input: Scanner, keyword: Str) -> Bool {

@@ -1,9 +1,8 @@
 // Parses a routine's text into its folded form.
 import scan { Scanner }
 import ./errors { Error, error_at, error_here }
-import ./names {
-  RepeatName, eat_between, eat_keyword, eat_per, name_or_round, read_name, read_repeat_name,
-}
+import ./names { eat_between, eat_keyword, eat_per, name_or_round, read_name, read_repeat_name }
+import ./nest { Heading, Nest }
 import ./quantities { Amount, eat_round_count, eat_sign, is_at_number, read_duration, read_value }
 import ./ramp { Ramp }
 import ./sequence { Action, Repeat, RoundCount, Sequence, max_nesting }
@@ -12,70 +11,58 @@ import ./timed { TimeLimit }
 // A step, and the byte offset at which it's written.
 data WrittenStep { action: Action, offset: Size }
 
-// The rounds of each timed repeat that's been counted, by the byte offset at which it's written.
-type Counted = Map<Size, RoundCount>
+type Parser {
+  input: Scanner,
+  // The rounds of each timed repeat that's been counted, by the byte offset at which it's written.
+  counted: Map<Size, RoundCount> = Map(),
+}
 
 pub fn parse(text: Str) -> Sequence {
-  var input = scan.new(text), routine = Sequence.new([]), counted = Counted()
-  rests = read_items(edit input, edit routine, [], edit counted) catch TooDeep(_) {
-    fail error_here(input, :too_deep)
+  nest = Nest {}
+  var parser = Parser { input: scan.new(text) }, routine = nest.new_sequence()
+  rests = parser.read_items(nest, edit routine) catch TooDeep(_) {
+    fail error_here(parser.input, :too_deep)
   }
 
-  refuse_rests(input, rests)
-  if input.skip_to_token() is some(next) {
-    fail error_here(input, if next == ')' { :unopened_bracket } else { :expected_separator })
+  refuse_rests(parser.input, rests)
+  if parser.input.skip_to_token() is some(next) {
+    fail error_here(parser.input, if next == ')' { :unopened_bracket } else { :expected_separator })
   }
 
   routine
 }
 
 // Adds items to `body`, apart from the rests between rounds that end them, which it returns.
-// `repeat_names` has the names of the repeats around them, outermost first.
-fn read_items(
-  edit input: Scanner,
-  edit body: Sequence,
-  repeat_names: [RepeatName],
-  edit counted: Counted,
-) -> List<WrittenStep> {
+fn Parser.read_items(edit self, nest: Nest, edit body: Sequence) -> List<WrittenStep> {
   max_depth max_nesting + 1
-  claim input.remaining() <= old input.remaining()
+  proved require nest.is_around(body)
+  claim @input.remaining() <= old @input.remaining()
 
   var rests = List<WrittenStep>()
   loop {
-    read_item(edit input, edit body, edit rests, repeat_names, edit counted)
-    if not (input.eat_token(",") or input.eat_token("/")) { return rests }
+    @read_item(nest, edit body, edit rests)
+    if not (@input.eat_token(",") or @input.eat_token("/")) { return rests }
   }
 }
 
 // Adds one item to `body`, or to `rests` if it's a rest between rounds.
-fn read_item(
-  edit input: Scanner,
-  edit body: Sequence,
-  edit rests: List<WrittenStep>,
-  repeat_names: [RepeatName],
-  edit counted: Counted,
-) {
-  claim input.remaining() <= old input.remaining()
+fn Parser.read_item(edit self, nest: Nest, edit body: Sequence, edit rests: List<WrittenStep>) {
+  proved require nest.is_around(body)
+  claim @input.remaining() <= old @input.remaining()
 
-  next = input.skip_to_token()
-  offset = input.offset()
+  next = @input.skip_to_token()
+  offset = @input.offset()
   if next == '(' {
-    grouped_rests = read_group(edit input, edit body, repeat_names, edit counted)
-    refuse_rests(input, grouped_rests)
-  } else if eat_round_count(edit input) is some(rounds) {
-    repeat = read_repeat(
-      edit input,
-      rounds,
-      body.round_counts,
-      body.fixed_depth,
-      repeat_names,
-      edit counted,
-    )
-    body.add_repeat(repeat) catch reason { fail error_at(input, offset, reason) }
-  } else if eat_time_limit(edit input) is some(limit) {
-    rounds = count_rounds(edit input, limit, offset, body.round_counts, repeat_names, edit counted)
-    depth = body.round_counts.size
-    repeat = read_repeat(edit input, rounds, body.round_counts, depth, repeat_names, edit counted)
+    grouped_rests = @read_group(nest, edit body)
+    refuse_rests(@input, grouped_rests)
+  } else if eat_round_count(edit @input) is some(rounds) {
+    name = read_repeat_name(edit @input)
+    repeat = @read_repeat(nest, Heading { name, rounds, is_timed: false })
+    body.add_repeat(repeat) catch reason { fail error_at(@input, offset, reason) }
+  } else if eat_time_limit(edit @input) is some(limit) {
+    name = read_repeat_name(edit @input)
+    rounds = @count_rounds(nest, name, limit, offset)
+    repeat = @read_repeat(nest, Heading { name, rounds, is_timed: true })
     {
       if limit.needs_whole_rounds {
         body.add_repeat(repeat)
@@ -83,29 +70,26 @@ fn read_item(
         body.add_cut_repeat(repeat, limit.time)
       }
     } catch reason {
-      fail error_at(input, offset, reason)
+      fail error_at(@input, offset, reason)
     }
   } else {
-    step = WrittenStep { action: read_action(edit input, repeat_names, body.fixed_depth), offset }
-    if eat_between(edit input, repeat_names) { return rests.push(step) }
-    add_step(input, edit body, step)
+    step = WrittenStep { action: read_action(edit @input, nest), offset }
+    if eat_between(edit @input, nest) { return rests.push(step) }
+    add_step(@input, edit body, step)
   }
 
-  refuse_rests(input, rests)
+  refuse_rests(@input, rests)
 }
 
 // Reads items as `read_items` does, but in brackets.
-fn read_group(
-  edit input: Scanner,
-  edit body: Sequence,
-  repeat_names: [RepeatName],
-  edit counted: Counted,
-) -> List<WrittenStep> {
-  if not input.eat_token("(") { fail error_here(input, :expected_bracket) }
-  bracket_offset = input.offset() - 1
-  rests = read_items(edit input, edit body, repeat_names, edit counted)
-  if input.skip_to_token() is none { fail error_at(input, bracket_offset, :unclosed_bracket) }
-  if not input.eat(")") { fail error_here(input, :expected_separator) }
+fn Parser.read_group(edit self, nest: Nest, edit body: Sequence) -> List<WrittenStep> {
+  proved require nest.is_around(body)
+
+  if not @input.eat_token("(") { fail error_here(@input, :expected_bracket) }
+  bracket_offset = @input.offset() - 1
+  rests = @read_items(nest, edit body)
+  if @input.skip_to_token() is none { fail error_at(@input, bracket_offset, :unclosed_bracket) }
+  if not @input.eat(")") { fail error_here(@input, :expected_separator) }
   rests
 }
 
@@ -124,86 +108,71 @@ fn eat_time_limit(edit input: Scanner) -> TimeLimit? {
 // Counts the rounds of the timed repeat at `offset`, and leaves the input where it was. A step is
 // checked against the count as it's added, so this first reads the repeat as if it had one round.
 // That reads the repeats inside it too. Their counts are kept, or each level would double the work.
-fn count_rounds(
-  edit input: Scanner,
+fn Parser.count_rounds(
+  edit self,
+  outer: Nest,
+  name: Str?,
   limit: TimeLimit,
   offset: Size,
-  outer_counts: [Int],
-  outer_names: [RepeatName],
-  edit counted: Counted,
 ) -> RoundCount {
-  if counted.get(offset) is some(rounds) { return rounds }
+  if @counted.get(offset) is some(rounds) { return rounds }
 
-  start = copy input
-  name = read_repeat_name(edit input)
-  depth = outer_counts.size
-  var body = Sequence.new(outer_counts + [1], fixed_depth: depth)
-  rests = read_group(edit input, edit body, outer_names + [name], edit counted)
-  if body.is_empty() { refuse_rests(input, rests) }
-  input = start
+  start = copy @input
+  depth = outer.repeats.size
+  (body, rests) = @read_round(outer.inside(Heading { name, rounds: 1, is_timed: true }))
+  @input = start
 
   rounds = limit.count_rounds(depth, body, rests.map(rest => rest.action.micros)) catch reason {
-    fail error_at(input, offset, reason)
+    fail error_at(@input, offset, reason)
   }
 
   // The count takes in the round after a negative rest. Building the repeat would check that
   // round's steps first, though the rest belongs to an earlier one.
   for rest in rests {
     if rest.action.micros.first_negative_round(depth, []) < rounds {
-      fail error_at(input, rest.offset, :negative_duration)
+      fail error_at(@input, rest.offset, :negative_duration)
     }
   }
 
-  counted[offset] = rounds
+  @counted[offset] = rounds
   rounds
 }
 
-// Reads what follows a count such as 3x, or a time. The brackets are required, since it's not clear
-// how much of "4x 30s on / 15s off" is repeated.
-fn read_repeat(
-  edit input: Scanner,
-  rounds: RoundCount,
-  outer_counts: [Int],
-  fixed_depth: Size,
-  outer_names: [RepeatName],
-  edit counted: Counted,
-) -> Repeat {
-  require fixed_depth <= outer_counts.size
-
-  name = read_repeat_name(edit input)
-  var body = Sequence.new(outer_counts + [rounds], fixed_depth)
-  rests = read_group(edit input, edit body, outer_names + [name], edit counted)
-  if body.is_empty() { refuse_rests(input, rests) }
+// Reads what follows a repeat's heading.
+fn Parser.read_repeat(edit self, outer: Nest, heading: Heading) -> Repeat {
+  (body, rests) = @read_round(outer.inside(heading))
 
   // With one round the rests never happen, so they can't be negative or too long.
-  var between = Sequence.new(outer_counts + [rounds - 1], fixed_depth)
-  if rounds > 1 {
-    for rest in take rests { add_step(input, edit between, rest) }
+  var between = body.new_between()
+  if heading.rounds > 1 {
+    for rest in take rests { add_step(@input, edit between, rest) }
   }
 
-  Repeat { name: name_or_round(name), rounds, body, between }
+  Repeat { name: name_or_round(heading.name), rounds: heading.rounds, body, between }
 }
 
-fn read_action(edit input: Scanner, repeat_names: [RepeatName], fixed_depth: Size) -> Action {
-  micros = read_ramp(
-    edit input,
-    repeat_names,
-    fixed_depth,
-    (edit rest) => read_duration(edit rest).micros(),
-    is_value: false,
-  )
+// Reads the body and the rests of the nearest repeat. The brackets are required, since it's not
+// clear how much of "4x 30s on / 15s off" is repeated.
+fn Parser.read_round(edit self, nest: Nest) -> (Sequence, List<WrittenStep>) {
+  var body = nest.new_sequence()
+  rests = @read_group(nest, edit body)
+  if body.is_empty() { refuse_rests(@input, rests) }
+  (body, rests)
+}
+
+fn read_action(edit input: Scanner, nest: Nest) -> Action {
+  micros =
+    read_ramp(edit input, nest, (edit rest) => read_duration(edit rest).micros(), is_value: false)
   name = read_name(edit input, has_change: not micros.changes.is_empty())
   if not input.eat_token("@") { return Action { name, micros, value: none } }
-  Action { name, micros, value: read_ramp(edit input, repeat_names, 0, read_value, is_value: true) }
+  Action { name, micros, value: read_ramp(edit input, nest, read_value, is_value: true) }
 }
 
 // Reads an amount, and how it changes each round, as in 30s+5s-10s per set. The ramp's `changes`
-// are only empty if none is written, not even one of zero. It can't change with the outermost
-// `fixed_depth` repeats.
+// are only empty if none is written, not even one of zero.
 fn read_ramp(
   edit input: Scanner,
-  repeat_names: [RepeatName],
-  fixed_depth: Size,
+  nest: Nest,
   read_amount: fn(edit Scanner) -> Amount fails Error,
   is_value: Bool,
 ) -> Ramp {
@@ -215,11 +184,11 @@ fn read_ramp(
   var zero_depths = List<Size>()
   while eat_sign(edit input) is some(sign) {
     sign_offset = input.offset() - 1
-    if repeat_names.is_empty() { fail error_at(input, sign_offset, :change_outside_repeat) }
+    if nest.repeats.is_empty() { fail error_at(input, sign_offset, :change_outside_repeat) }
     _ = input.skip_to_token()
     amount_offset = input.offset()
     amount = read_amount(edit input)
-    per_depth = eat_per(edit input, repeat_names)
+    per_depth = eat_per(edit input, nest)
 
     // As a fall, "@ 140-150" would silently give 140, -10 and -160. In 140+-150 the minus sign is
     // the amount's own.
@@ -230,8 +199,11 @@ fn read_ramp(
       fail error_at(input, if sign < 0 { sign_offset } else { amount_offset }, :value_is_range)
     }
 
-    depth = per_depth else (repeat_names.size - 1)
-    if depth < fixed_depth { fail error_at(input, sign_offset, :change_outside_time) }
+    depth = per_depth else (nest.repeats.size - 1)
+    if not is_value and nest.has_timed_inside(depth) {
+      fail error_at(input, sign_offset, :change_outside_time)
+    }
+
     ramp.changes.grow_to(depth + 1, 0)
     if ramp.changes[depth] != 0 or zero_depths.has(depth) {
       fail error_at(input, sign_offset, :changes_twice)

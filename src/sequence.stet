@@ -58,6 +58,16 @@ pub fn Sequence.new(take round_counts: List<Int>, fixed_depth: Size = 0) -> Sequ
   Sequence { round_counts, fixed_depth }
 }
 
+// An empty sequence for the rests that go with this body of a repeat. They follow every round but
+// the last.
+pub fn Sequence.new_between(self) -> Sequence {
+  require @round_counts.last() is some(rounds) and rounds >= 1
+
+  var round_counts = copy @round_counts
+  round_counts[round_counts.size - 1] -= 1
+  Sequence.new(round_counts, @fixed_depth)
+}
+
 pub fn Sequence.is_empty(self) -> Bool { @items.is_empty() }
 
 pub fn Sequence.extent(self) -> read Extent {
