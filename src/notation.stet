@@ -24,6 +24,7 @@ pub fn parse(text: Str) -> Sequence {
     fail error_here(parser.input, :too_deep)
   }
 
+  // There are no rounds outside a repeat.
   refuse_rests(parser.input, rests)
   if parser.input.skip_to_token() is some(next) {
     fail error_here(parser.input, if next == ')' { :unopened_bracket } else { :expected_separator })
@@ -40,69 +41,81 @@ fn Parser.read_items(edit self, nest: Nest, edit body: Sequence) -> List<Written
 
   var rests = List<WrittenStep>()
   loop {
-    @read_item(nest, edit body, edit rests)
+    match @read_item(nest, edit body) {
+      some(rest) => rests.push(rest)
+      // Rests go last, so no other item may follow one.
+      none => refuse_rests(@input, rests)
+    }
+
     if not (@input.eat_token(",") or @input.eat_token("/")) { return rests }
   }
 }
 
-// Adds one item to `body`, or to `rests` if it's a rest between rounds.
-fn Parser.read_item(edit self, nest: Nest, edit body: Sequence, edit rests: List<WrittenStep>) {
+// Adds one item to `body`, unless it's a rest between rounds, which it returns.
+fn Parser.read_item(edit self, nest: Nest, edit body: Sequence) -> WrittenStep? {
   proved require nest.is_around(body)
   claim @input.remaining() <= old @input.remaining()
 
   next = @input.skip_to_token()
   offset = @input.offset()
   if next == '(' {
-    grouped_rests = @read_group(nest, edit body)
-    refuse_rests(@input, grouped_rests)
+    @read_group(nest, edit body)
   } else if eat_round_count(edit @input) is some(rounds) {
-    name = read_repeat_name(edit @input)
-    repeat = @read_repeat(nest, Heading { name, rounds, is_timed: false })
-    body.add_repeat(repeat) catch reason { fail error_at(@input, offset, reason) }
+    @read_counted_repeat(nest, edit body, rounds, offset)
   } else if eat_time_limit(edit @input) is some(limit) {
-    name = read_repeat_name(edit @input)
-    rounds = @count_rounds(nest, name, limit, offset)
-    repeat = @read_repeat(nest, Heading { name, rounds, is_timed: true })
-    {
-      if limit.needs_whole_rounds {
-        body.add_repeat(repeat)
-      } else {
-        body.add_cut_repeat(repeat, limit.time)
-      }
-    } catch reason {
-      fail error_at(@input, offset, reason)
-    }
+    @read_timed_repeat(nest, edit body, limit, offset)
   } else {
     step = WrittenStep { action: read_action(edit @input, nest), offset }
-    if eat_between(edit @input, nest) { return rests.push(step) }
+    if eat_between(edit @input, nest) { return step }
     add_step(@input, edit body, step)
   }
 
+  none
+}
+
+// Reads brackets with no count.
+fn Parser.read_group(edit self, nest: Nest, edit body: Sequence) {
+  proved require nest.is_around(body)
+
+  rests = @read_brackets(nest, edit body)
+
+  // These brackets have no rounds of their own for a rest to fall between.
   refuse_rests(@input, rests)
 }
 
-// Reads items as `read_items` does, but in brackets.
-fn Parser.read_group(edit self, nest: Nest, edit body: Sequence) -> List<WrittenStep> {
-  proved require nest.is_around(body)
+// Reads what follows the count of the repeat at `offset`.
+fn Parser.read_counted_repeat(
+  edit self,
+  outer: Nest,
+  edit body: Sequence,
+  rounds: RoundCount,
+  offset: Size,
+) {
+  proved require outer.is_around(body)
 
-  if not @input.eat_token("(") { fail error_here(@input, :expected_bracket) }
-  bracket_offset = @input.offset() - 1
-  rests = @read_items(nest, edit body)
-  if @input.skip_to_token() is none { fail error_at(@input, bracket_offset, :unclosed_bracket) }
-  if not @input.eat(")") { fail error_here(@input, :expected_separator) }
-  rests
+  name = read_repeat_name(edit @input)
+  repeat = @read_repeat(outer, Heading { name, rounds, is_timed: false })
+  body.add_repeat(repeat) catch reason { fail error_at(@input, offset, reason) }
 }
 
-// Consumes a phrase such as "for 20m" or "within 8h", if one comes next.
-fn eat_time_limit(edit input: Scanner) -> TimeLimit? {
-  if is_at_number(edit input) { return none }
-  start = input.offset()
-  needs_whole_rounds = eat_keyword(edit input, "within")
-  if not (needs_whole_rounds or eat_keyword(edit input, "for")) { return none }
-  time = read_duration(edit input)
-  if eat_sign(edit input) is not none { fail error_at(input, input.offset() - 1, :time_changes) }
-  if time == 0s { fail error_at(input, start, :no_time) }
-  TimeLimit { time, needs_whole_rounds }
+// Reads what follows the time of the repeat at `offset`.
+fn Parser.read_timed_repeat(
+  edit self,
+  outer: Nest,
+  edit body: Sequence,
+  limit: TimeLimit,
+  offset: Size,
+) {
+  proved require outer.is_around(body)
+
+  name = read_repeat_name(edit @input)
+  rounds = @count_rounds(outer, name, limit, offset)
+  repeat = @read_repeat(outer, Heading { name, rounds, is_timed: true })
+  if limit.needs_whole_rounds {
+    body.add_repeat(repeat) catch reason { fail error_at(@input, offset, reason) }
+  } else {
+    body.add_cut_repeat(repeat, limit.time) catch reason { fail error_at(@input, offset, reason) }
+  }
 }
 
 // Counts the rounds of the timed repeat at `offset`, and leaves the input where it was. A step is
@@ -155,9 +168,35 @@ fn Parser.read_repeat(edit self, outer: Nest, heading: Heading) -> Repeat {
 // clear how much of "4x 30s on / 15s off" is repeated.
 fn Parser.read_round(edit self, nest: Nest) -> (Sequence, List<WrittenStep>) {
   var body = nest.new_sequence()
-  rests = @read_group(nest, edit body)
+  rests = @read_brackets(nest, edit body)
+
+  // A round needs a step of its own, for the rests to fall between.
   if body.is_empty() { refuse_rests(@input, rests) }
   (body, rests)
+}
+
+// Reads items as `read_items` does, but in brackets.
+fn Parser.read_brackets(edit self, nest: Nest, edit body: Sequence) -> List<WrittenStep> {
+  proved require nest.is_around(body)
+
+  if not @input.eat_token("(") { fail error_here(@input, :expected_bracket) }
+  bracket_offset = @input.offset() - 1
+  rests = @read_items(nest, edit body)
+  if @input.skip_to_token() is none { fail error_at(@input, bracket_offset, :unclosed_bracket) }
+  if not @input.eat(")") { fail error_here(@input, :expected_separator) }
+  rests
+}
+
+// Consumes a phrase such as "for 20m" or "within 8h", if one comes next.
+fn eat_time_limit(edit input: Scanner) -> TimeLimit? {
+  if is_at_number(edit input) { return none }
+  start = input.offset()
+  needs_whole_rounds = eat_keyword(edit input, "within")
+  if not (needs_whole_rounds or eat_keyword(edit input, "for")) { return none }
+  time = read_duration(edit input)
+  if eat_sign(edit input) is not none { fail error_at(input, input.offset() - 1, :time_changes) }
+  if time == 0s { fail error_at(input, start, :no_time) }
+  TimeLimit { time, needs_whole_rounds }
 }
 
 fn read_action(edit input: Scanner, nest: Nest) -> Action {
@@ -220,6 +259,7 @@ fn add_step(input: Scanner, edit steps: Sequence, take step: WrittenStep) {
   steps.add_step(take step.action) catch reason { fail error_at(input, step.offset, reason) }
 }
 
+// Refuses the first of these rests, if there is one, as being out of place.
 fn refuse_rests(input: Scanner, rests: [WrittenStep]) {
   if rests.first() is some(rest) { fail error_at(input, rest.offset, :misplaced_between) }
 }
