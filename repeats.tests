@@ -1,3 +1,5 @@
+import ./tests/helpers { listing, steps, values }
+
 test "a list of steps has exact totals" {
   routine = parse("5m warm up, 30s on / 15.5s off")
   expect routine.step_count == 3 and routine.duration == 5m + 45.5s
@@ -47,18 +49,6 @@ test "an error says what's wrong and where" {
   }
 
   expect message == "line 2, column 10: expected a unit: d, h, m, s, ms or us"
-}
-
-// The duration and name of each step, in order. It stops at 100, since a damaged copy of a test's
-// routine may have billions.
-fn listing(text: Str) -> Text {
-  routine = parse(text)
-  List
-    .filled_by(min(routine.step_count, 100), position => {
-      step = routine.step(position) else panic("a position in range has a step")
-      "{step.duration} {step.name}"
-    })
-    .join(", ")
 }
 
 expect listing("2x(2x(1s a / 2s b), 3s c)")
@@ -141,9 +131,8 @@ test "a rest between rounds belongs to the round before it" {
 test "a rest occurs one time fewer than its own rounds, whatever else has its name" {
   sets = each(1..=4)
   rounds = each(1..=4)
-  routine =
-    parse("{sets}x({rounds}x(30s rest, 15s rest between, 5s rest between), 2m rest between)")
-  durations = List.filled_by(routine.step_count, position => routine.step(position)?.duration)
+  text = "{sets}x({rounds}x(30s rest, 15s rest between, 5s rest between), 2m rest between)"
+  durations = steps(text).map(step => step.duration)
   expect durations.count(duration => duration == 2m) == sets - 1
   expect durations.count(duration => duration == 15s) == sets * (rounds - 1)
   expect durations.count(duration => duration == 5s) == sets * (rounds - 1)
@@ -245,9 +234,8 @@ expect parse("2x set(1s a), 2x(1s+1s per set b)") fails Error {
 }
 
 test "a step can carry a value, which climbs or falls as a duration does" {
-  routine = parse("2x set(3x(1m scales @ 80+5+20 per set), 10m chill @ -40 between)")
-  values: List<Int?> = [80, 85, 90, -40, 100, 105, 110]
-  expect List.filled_by(routine.step_count, position => routine.step(position)?.value) == values
+  text = "2x set(3x(1m scales @ 80+5+20 per set), 10m chill @ -40 between)"
+  expect values(text) == [80, 85, 90, -40, 100, 105, 110]
   expect parse("3x(1s cool @ 5-10 per round)").step(2)?.value == -15
 }
 

@@ -1,5 +1,6 @@
 // Checks that a refusal says what's wrong and where.
 import repeats { Error, Reason }
+import ./helpers { error_after, refusal }
 
 const most = Int.max_value()
 
@@ -103,22 +104,6 @@ fn examples(reason: Reason) -> List<Text> {
     :value_is_range => ["2x(1s a @ 1^-2)", "2x(1s a @ 1 + ^-2)", "1x(1s a, 1s b @ 8 ^- 12 between)"]
     :in_before_between => ["2x set(1s a, 1s b in ^between sets)", "1x(1s a, 1s IN ^Between)"]
   }
-}
-
-// Counts lines and characters one at a time, up to the end of `before`.
-pub fn error_after(before: Str, reason: Reason) -> Error {
-  var line = 1, column = 1
-  for character in before.chars {
-    if character == '\n' { line += 1 }
-    column = if character == '\n' { 1 } else { column + 1 }
-  }
-
-  Error { reason, offset: before.size, line, column }
-}
-
-pub fn refusal(text: Str) -> Error? {
-  _ = repeats.parse(text) catch error { return error }
-  none
 }
 
 test "each reason is reported at its offset, line and column" {

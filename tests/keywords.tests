@@ -1,11 +1,6 @@
 // Checks which uses of `per` and `between` are refused, and that the others keep their meaning.
-import repeats { Error, Step, parse }
-import ./errors { refusal }
-
-fn totals(text: Str) -> (Int, Duration) {
-  routine = parse(text)
-  (routine.step_count, routine.duration)
-}
+import repeats { Error, parse }
+import ./helpers { refusal, steps, totals }
 
 test "a per in the name of a step whose duration changes is refused" {
   expect parse("3x set(4x(30s+5s on per set))") fails Error { line: 1, column: 21, .. }
@@ -155,11 +150,6 @@ fn hidden_keyword(name: [Piece], has_change: Bool, is_rest: Bool) -> Int? {
   none
 }
 
-fn steps(text: Str) -> List<Step?> {
-  routine = parse(text)
-  List.filled_by(routine.step_count, position => routine.step(position))
-}
-
 // A ^ marks the place for the step's duration and name.
 const settings: List<Text> = [
   "3x set(2x(^))",
@@ -236,7 +226,7 @@ test "if a routine has rounds, a rest between rounds falls between nothing else"
   nearest = layers[layers.size - 1]
   var rest_count = nearest.rounds - 1
   for layer in layers[..layers.size - 1] { rest_count *= layer.rounds }
-  expect bare.count(step => step?.name == "rest") == rest_count
+  expect bare.count(step => step.name == "rest") == rest_count
 
   text = "{before}{each("between rounds", "Between\n ROUNDS")}{closing}"
   has_named_round = layers.any(layer => layer.title.is_round and layer.title != :unnamed)

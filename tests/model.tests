@@ -2,7 +2,7 @@
 // with the package, and reaches it only through a routine's text.
 import random { Rng }
 import repeats { Level, Reason, Routine }
-import ./errors { refusal }
+import ./helpers { refusal }
 import ./plan {
   Amount, Block, Drill, Limit, Plan, is_hidden, pick, repeat_names, spell, step_names,
 }

@@ -1,17 +1,6 @@
 // Checks rests that name their repeat, as in "2m rest between sets".
-import repeats { Error, Level, Reason, Step, parse }
-import ./errors { error_after, refusal }
-
-fn totals(text: Str) -> (Int, Duration) {
-  routine = parse(text)
-  (routine.step_count, routine.duration)
-}
-
-// No routine here has 1000 steps, but a damaged copy of one may have billions.
-fn steps(text: Str) -> List<Step?> {
-  routine = parse(text)
-  List.filled_by(min(routine.step_count, 1000), position => routine.step(position))
-}
+import repeats { Error, Level, Reason, parse }
+import ./helpers { error_after, refusal, steps, totals }
 
 test "a rest can name its repeat" {
   mark = each("between sets", "between set", "BETWEEN sets")
@@ -196,6 +185,6 @@ test "wherever a rest is accepted, it follows each round of its repeat but the l
     expected += List.filled_by(counts[depth] - 1, index => index + 1)
   }
 
-  rests = steps(text).filter_map(step => step).filter(step => step.name == "rest")
+  rests = steps(text).filter(step => step.name == "rest")
   expect rests.map(rest => rest.levels[depth].round) == expected
 }

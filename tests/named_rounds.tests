@@ -1,11 +1,5 @@
 // Checks that a repeat which is named `round` is never passed over for one that has no name.
-import repeats { parse }
-import ./errors { refusal }
-
-fn totals(text: Str) -> (Int, Duration) {
-  routine = parse(text)
-  (routine.step_count, routine.duration)
-}
+import ./helpers { refusal, steps, totals }
 
 test "a word is refused if it would mean a repeat with no name, inside one named round" {
   (text, column) = each(
@@ -52,14 +46,10 @@ fn opening(titles: [Title], count: Str, stand_in: Str) -> Text {
   text
 }
 
-// The duration and value of each step, or none if the text is refused. A damaged copy of a text may
-// have billions of steps, so this stops at 100, which no routine here has.
-fn numbers(text: Str) -> List<(Duration?, Int?)>? {
-  routine = parse(text) catch _ { return none }
-  List.filled_by(min(routine.step_count, 100), position => {
-    step = routine.step(position)
-    (step?.duration, step?.value)
-  })
+// The duration and value of each step, which don't depend on what the repeats are named. It's none
+// if the text is refused.
+fn outcome(text: Str) -> List<(Duration, Int?)>? {
+  steps(text).map(step => (step.duration, step.value)) catch _ { none }
 }
 
 // A ^ marks the keyword, and a * the word after it.
@@ -76,18 +66,18 @@ const words: List<Text> = ["round", "rounds", "roundes", "Round", "Rounds", "rOU
 test "a word is refused just where it matters that a repeat has no name" (titles: Titles) {
   for wording in wordings {
     for word in words {
-      steps = wording.replace("^", "").replace("*", word) + ")".repeat(titles.size)
-      as_round = numbers(opening(titles, "2x", "round") + steps)
-      as_other = numbers(opening(titles, "2x", "other") + steps)
+      inside = wording.replace("^", "").replace("*", word) + ")".repeat(titles.size)
+      as_round = outcome(opening(titles, "2x", "round") + inside)
+      as_other = outcome(opening(titles, "2x", "other") + inside)
       if as_round is none or as_round == as_other {
-        text = opening(titles, "2x", "") + steps
-        expect (text, numbers(text)) == (text, as_round)
+        text = opening(titles, "2x", "") + inside
+        expect (text, outcome(text)) == (text, as_round)
         continue
       }
 
       for count in ["1x", "2x", "for 5m", "within 5m"] {
         before = opening(titles, count, "")
-        text = before + steps
+        text = before + inside
         expect (text, refusal(text)?.offset) == (text, some(before.size + wording.cut('^').0.size))
       }
     }

@@ -1,12 +1,6 @@
 // Checks that a value which is written as a range isn't read as a fall.
 import repeats { Reason, parse }
-import ./errors { refusal }
-
-// No routine here has 100 steps, but a damaged copy of one may have billions.
-fn values(text: Str) -> List<Int?> {
-  routine = parse(text)
-  List.filled_by(min(routine.step_count, 100), position => routine.step(position)?.value)
-}
+import ./helpers { refusal, values }
 
 test "a range is refused at its minus sign" {
   (text, column) = each(("3x(5m tempo @ 140-150)", 18), ("1x(5m tempo @ 140 - 150)", 19))

@@ -1,11 +1,6 @@
 // Examples of repeats that are set by the clock.
 import repeats { Error, Level, Step, parse }
-import ./errors { refusal }
-
-fn totals(text: Str) -> (Int, Duration) {
-  routine = parse(text)
-  (routine.step_count, routine.duration)
-}
+import ./helpers { listing, refusal, totals, values }
 
 fn last_step(text: Str) -> Step {
   routine = parse(text)
@@ -112,17 +107,12 @@ test "all of the rests at the end of a for are left out, and nothing else" {
   expect totals("for 1m(0s beep, 10s rest between)") == (11, 50s)
 }
 
-fn durations(text: Str) -> List<Duration?> {
-  routine = parse(text)
-  List.filled_by(routine.step_count, position => routine.step(position)?.duration)
-}
-
 test "a ladder climbs or falls until the time is up" {
-  expect durations("for 4m(30s+10s on @ 80+5)") == [30s, 40s, 50s, 60s, 60s]
+  expect listing("for 4m(30s+10s on @ 80+5)") == "30s on, 40s on, 50s on, 60s on, 60s on"
   expect last_step("for 4m(30s+10s on @ 80+5)").value == 100
-  expect durations("for 95s(30s-5s on)") == [30s, 25s, 20s, 15s, 5s]
+  expect listing("for 95s(30s-5s on)") == "30s on, 25s on, 20s on, 15s on, 5s on"
   expect parse("for 2m(30s-5s on)") fails Error { reason: :negative_duration, .. }
-  expect durations("for 2s(0s+1s on)") == [0s, 1s, 1s]
+  expect listing("for 2s(0s+1s on)") == "0s on, 1s on, 1s on"
 }
 
 test "a timed repeat's time counts from its own start, each time that it runs" {
@@ -133,15 +123,13 @@ test "a timed repeat's time counts from its own start, each time that it runs" {
 
 test "a value in a timed repeat can change with that repeat and with one outside it" {
   text = "2x set(for 50s(20s on @ 10+1+100 per set), 10s rest between sets)"
-  expect durations(text) == [20s, 20s, 10s, 10s, 20s, 20s, 10s]
-
-  values: List<Int?> = [10, 11, 12, none, 110, 111, 112]
-  expect List.filled_by(7, position => parse(text).step(position)?.value) == values
+  expect listing(text) == "20s on, 20s on, 10s on, 10s rest, 20s on, 20s on, 10s on"
+  expect values(text) == [10, 11, 12, none, 110, 111, 112]
 }
 
 test "a for can hold a within" {
   text = "for 100s(within 50s(20s on), 15s off)"
-  expect durations(text) == [20s, 20s, 15s, 20s, 20s, 5s]
+  expect listing(text) == "20s on, 20s on, 15s off, 20s on, 20s on, 5s off"
   expect describe(last_step(text)) == "5s off, round 2 of 2"
 }
 
