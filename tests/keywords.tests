@@ -25,29 +25,6 @@ test "a name can have per in quotes, inside a word, or if the duration doesn't c
     and last.value == 10
 }
 
-test "between rounds is refused if the round is a repeat further out" {
-  expect parse("3x(4x rep(30s on, 1m rest between rounds))") fails Error { line: 1, column: 27, .. }
-  expect parse("2x Rounds(2x set(1x rep(30s on, 1m rest between rounds)))") fails Error {
-    line: 1,
-    column: 41,
-    ..,
-  }
-
-  expect totals("3x(4x rep(30s on, 1m rest between))") == (21, 900s)
-  expect totals("3x(4x rep(30s on), 1m rest between rounds)") == (14, 480s)
-}
-
-test "the message for that offers both cures, since the writer may have meant either repeat" {
-  expect refusal("3x(4x rep(30s on, 1m rest between rounds))") is some(error)
-    and "{error}"
-      == `line 1, column 27: this repeat isn't the round: write just "between", or move the rest out`
-}
-
-test "between rounds means the nearest repeat if that's the round, or none is" {
-  expect totals("3x(4x(30s on, 1m rest between rounds))") == (21, 900s)
-  expect totals("3x set(4x rep(30s on, 1m rest between rounds))") == (21, 900s)
-}
-
 test "a between that's joined to another word of a name is refused" {
   expect parse("3x(1m on, 10s rest between-rounds)") fails Error { line: 1, column: 20, .. }
   expect parse("3x(1m on, 10s rest in-between)") fails Error { line: 1, column: 23, .. }
@@ -62,6 +39,10 @@ test "a between with an underscore after it is refused, though that joins no oth
 test "a name can have between in quotes, or inside a word" {
   expect totals(`3x(1m on, 10s "rest between-rounds")`) == (6, 210s)
   expect totals("3x(1m on, 10s betweenness)") == (6, 210s)
+}
+
+test "a quoted name that ends as a rest would is just a name" {
+  expect totals(`3x set(1m on, 5s "rest between sets")`) == (6, 195s)
 }
 
 test "in between is refused at its b, as one word or two" {
@@ -185,55 +166,5 @@ test "a name means the same with or without quotes, unless it hides a keyword" (
   check_name(name, setting: "^", change: "")
   for setting in settings {
     for change in changes { check_name(name, setting, change) }
-  }
-}
-
-table Title  | text: Str    | is_round: Bool {
-  unnamed    | ""           | true
-  round      | "round"      | true
-  rounds     | "rounds"     | true
-  capital    | "Round"      | true
-  mixed      | "rOUNDS"     | true
-  set        | "set"        | false
-  around     | "around"     | false
-  round_trip | "round-trip" | false
-  between    | "between"    | false
-}
-
-// One of the repeats around a rest. `is_grouped` puts it in brackets that only group.
-data Layer { title: Title, rounds: Count, is_grouped: Bool }
-type Count = Int where 1 <= it <= 3
-type Layers = List<Layer> where 1 <= it.size <= 4
-
-// Returns the text before and after a rest that ends the last of these repeats.
-fn around_rest(layers: [Layer]) -> (Text, Text) {
-  // The repeats that have closed by then have no say.
-  var opening = "2x(1s a), ", closing = ""
-  for layer in layers {
-    opening += "{if layer.is_grouped { "(" } else { "" }}{layer.rounds}x {layer.title.text}("
-    closing += if layer.is_grouped { "))" } else { ")" }
-  }
-
-  (opening + "2x(1s b), 2x lap(1s c), ", closing)
-}
-
-test "if a routine has rounds, a rest between rounds falls between nothing else" (layers: Layers) {
-  (opening, closing) = around_rest(layers)
-  before = opening + each("1m rest ", `1m "rest"`, "1m rest @ 5\n")
-  bare = steps("{before}between{closing}")
-
-  // A bare `between` follows every round but the last of the nearest repeat.
-  nearest = layers[layers.size - 1]
-  var rest_count = nearest.rounds - 1
-  for layer in layers[..layers.size - 1] { rest_count *= layer.rounds }
-  expect bare.count(step => step.name == "rest") == rest_count
-
-  text = "{before}{each("between rounds", "Between\n ROUNDS")}{closing}"
-  has_named_round = layers.any(layer => layer.title.is_round and layer.title != :unnamed)
-  is_the_round = nearest.title.is_round and not (nearest.title == :unnamed and has_named_round)
-  if is_the_round or layers.all(layer => not layer.title.is_round) {
-    expect steps(text) == bare
-  } else {
-    expect (text, refusal(text)?.offset) == (text, some(before.size))
   }
 }

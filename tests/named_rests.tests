@@ -1,4 +1,5 @@
-// Checks rests that name their repeat, as in "2m rest between sets".
+// Checks rests that name their repeat, as in "2m rest between sets". What "round" and "rounds" mean
+// is checked in round.tests.
 import repeats { Error, Level, Reason, parse }
 import ./helpers { error_after, refusal, steps, totals }
 
@@ -76,28 +77,9 @@ test "the only plurals are a lower case s and es" {
     == steps("3x {name}(1m on, 30s rest between)")
 }
 
-test "between rounds needs no repeat of that name, and a quoted name is just a name" {
-  expect totals("3x set(1m on, 30s rest between rounds)") == (5, 4m)
-  expect totals(`3x set(1m on, 5s "rest between sets")`) == (6, 195s)
-}
-
-test "a repeat with no name is named round" {
-  expect totals("3x(1m on, 30s rest between round)") == (5, 4m)
-  expect parse("3x set(1m on, 30s rest between round)") fails Error { column: 32, .. }
-}
-
-test "a rest that would happen several times in a round of its repeat is refused" {
-  expect parse("3x set(4x(30s on, 2m rest between sets))") fails Error {
-    reason: :repeat_is_further_out,
-    column: 35,
-    ..,
-  }
-
-  expect totals("3x set(4x(30s on), 2m rest between sets)") == (14, 600s)
-}
-
 test "a rest that names a repeat further out is refused, whatever the counts and times" {
   (text, column) = each(
+    ("3x set(4x(30s on, 2m rest between sets))", 35),
     ("3x set(1x(1m on, 30s+10s rest between sets))", 39),
     ("for 3m set(4x(30s on, 2m rest between sets))", 39),
     ("for 5m set(4x(30s on, 2m rest between sets))", 39),
@@ -107,6 +89,7 @@ test "a rest that names a repeat further out is refused, whatever the counts and
   expect refusal(text) is some(error)
     and (error.reason, error.line, error.column) == (:repeat_is_further_out, 1, column)
 
+  expect totals("3x set(4x(30s on), 2m rest between sets)") == (14, 600s)
   expect totals("3x set(1x(1m on), 30s+10s rest between sets)") == (5, 250s)
 }
 
@@ -117,14 +100,14 @@ test "the message for that says to move the rest out, and doesn't offer a bare b
 }
 
 // Each name is listed with the words that fit it.
-table Title | text: Str | words: Str {
-  unnamed   | ""        | "round roundes"
-  set       | "set"     | "set sets setes"
-  sets      | "sets"    | "sets setss setses"
-  capital   | "Set"     | "Set Sets Setes"
-  pas       | "pas"     | "pas pass pases"
-  pass      | "pass"    | "pass passs passes"
-  between   | "between" | "between betweens betweenes"
+table Name | text: Str | words: Str {
+  unnamed  | ""        | "round roundes"
+  set      | "set"     | "set sets setes"
+  sets     | "sets"    | "sets setss setses"
+  capital  | "Set"     | "Set Sets Setes"
+  pas      | "pas"     | "pas pass pases"
+  pass     | "pass"    | "pass passs passes"
+  between  | "between" | "between betweens betweenes"
 }
 
 // A ^ stands for a time that has room for the repeats inside.
@@ -137,7 +120,7 @@ table Count | text: Str {
 }
 
 // One of the repeats around a rest.
-data Layer { count: Count, title: Title }
+data Layer { count: Count, name: Name }
 type Layers = List<Layer> where 1 <= it.size <= 4
 
 // Nests the layers, and ends the one at `depth` with a rest.
@@ -146,7 +129,7 @@ fn nest(layers: [Layer], depth: Int, rest: Str) -> Text {
   for index, layer in reverse layers {
     ending = if index == depth { ", {rest}" } else { "" }
     count = layer.count.text.replace("^", "{room}")
-    text = "{count} {layer.title.text}(1s go, {text}{ending})"
+    text = "{count} {layer.name.text}(1s go, {text}{ending})"
     room *= 4
   }
 
@@ -155,12 +138,12 @@ fn nest(layers: [Layer], depth: Int, rest: Str) -> Text {
 
 test "a rest is accepted just in the nearest repeat that its word fits" (layers: Layers) {
   rest = "3s+1s rest @ 5+1 between"
-  for word in Title.all.flat_map(title => title.words.words().list()) {
+  for word in Name.all.flat_map(name => name.words.words().list()) {
     // The rest goes in each layer in turn, and can only name that one or one around it.
     for depth in 0..layers.size {
       text = nest(layers, depth, "{rest} {word}")
       before = "{text.cut_text(rest).0}{rest} "
-      named = layers[..=depth].find_last_where(layer => layer.title.words.words().has(word))
+      named = layers[..=depth].find_last_where(layer => layer.name.words.words().has(word))
       if named == depth {
         expect steps(text) == steps(nest(layers, depth, rest))
       } else {
