@@ -110,7 +110,7 @@ The claims are in [repeats.stet](repeats.stet), [proved.stet](proved.stet), [src
 - **That `parse` reads your text correctly.** Random routines are spelled in random ways ([tests/plan.tests](tests/plan.tests)), and compared with a model that writes them out ([tests/model.tests](tests/model.tests)). The rules about spelling also have examples ([tests/spelling.tests](tests/spelling.tests)).
 - **How many rounds a timed repeat has, and where it ends.** So it's only tested that a `within` keeps to its time, that a `for` lasts all of its time unless it would end on a rest, that a rest in a `for` occurs one time fewer than the rounds that begin, and which timed repeats are refused. The model runs random ones round by round against a clock, with times at and around the ends of steps. There are also huge ones ([tests/limits.tests](tests/limits.tests)) and examples ([tests/timed.tests](tests/timed.tests)).
 - **That a valid routine is accepted, and a malformed text is refused.** The proofs would allow a parser that refused everything. A second model checks routines of up to 2^63 - 1 steps, just inside and just outside the limits on durations, values and totals ([tests/limits.tests](tests/limits.tests)).
-- **Which uses of `per` and `between` are refused.** Random names are compared with the same names in quotes ([tests/keywords.tests](tests/keywords.tests)). `between rounds` is compared with a bare `between` in random repeats, and repeats with no name, inside one named `round`, with the same ones named ([tests/round.tests](tests/round.tests)).
+- **Which uses of `per` and `between` are refused.** Random names are compared with the same names in quotes ([tests/step_names.tests](tests/step_names.tests)). `between rounds` is compared with a bare `between` in random repeats, and repeats with no name, inside one named `round`, with the same ones named ([tests/round.tests](tests/round.tests)).
 - **Which repeat a name after `between` means, and which names are refused.** Singulars and plurals are tried in random repeats, and compared with a bare `between` in the repeat that they name ([tests/named_rests.tests](tests/named_rests.tests)).
 - **Which values are refused as ranges.** Random pairs of numbers are compared with the same change written with `per` ([tests/ranges.tests](tests/ranges.tests)).
 - **An error's reason, offset, line and column.** Every reason has examples ([tests/errors.tests](tests/errors.tests)), and the model checks which step is blamed in random falling ladders.

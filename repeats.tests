@@ -36,25 +36,8 @@ test "a routine can be as long as a Duration, and no longer" {
   expect parse("1152921504606846975us on, 2us off") fails Error { reason: :too_long, .. }
 }
 
-expect parse("") fails Error { reason: :expected_duration, offset: 0, .. }
-expect parse("30s on,") fails Error { reason: :expected_duration, offset: 7, .. }
-expect parse("30s on 15s off") fails Error { reason: :expected_separator, offset: 7, .. }
-
-test "an error says what's wrong and where" {
-  message = {
-    _ = parse("30s on,\n1s é, 15 off")
-    "parsed"
-  } catch error {
-    "{error}"
-  }
-
-  expect message == "line 2, column 10: expected a unit: d, h, m, s, ms or us"
-}
-
 expect listing("2x(2x(1s a / 2s b), 3s c)")
   == "1s a, 2s b, 1s a, 2s b, 3s c, 1s a, 2s b, 1s a, 2s b, 3s c"
-
-expect listing(" 2 × ( 1s a ) , 1X(2s b)") == "1s a, 1s a, 2s b"
 
 test "a lookup gives the round at each level" {
   routine = parse("3x(4x(30s on / 15s off), 2m rest)")
@@ -99,12 +82,6 @@ test "brackets go 64 deep" {
 }
 
 expect parse("1000000x(1000000x(1h on))") fails Error { reason: :too_long, .. }
-expect parse("1s a, 0x(1s b)") fails Error { reason: :no_rounds, offset: 6, .. }
-expect parse("4x 30s on / 15s off") fails Error { reason: :expected_bracket, offset: 3, .. }
-expect parse("4x()") fails Error { reason: :expected_duration, offset: 3, .. }
-expect parse("4x(2x(1s a)") fails Error { reason: :unclosed_bracket, offset: 2, .. }
-expect parse("4x(1s a))") fails Error { reason: :unopened_bracket, offset: 8, .. }
-expect parse("4x(1s a 2s b)") fails Error { reason: :expected_separator, offset: 8, .. }
 
 test "a rest between rounds doesn't follow the last one" {
   mark = each("between", "between rounds", "Between Rounds")
@@ -116,9 +93,6 @@ expect listing(`2x(1s a, 2s walk between, 3s "sit" between)`) == "1s a, 2s walk,
 
 expect listing("2x(2x(1s a, 2s b between), 3s c between)")
   == "1s a, 2s b, 1s a, 3s c, 1s a, 2s b, 1s a"
-
-expect listing(`1x(1s "dribble between cones", 2s "in-between")`)
-  == "1s dribble between cones, 2s in-between"
 
 test "a rest between rounds belongs to the round before it" {
   routine = parse("3x(4x(30s on / 15s off), 2m rest between rounds)")
@@ -196,11 +170,6 @@ expect parse("2x(1m+30s+5s on)") fails Error { reason: :changes_twice, offset: 9
 test "two changes for one repeat are refused, even if one of them is zero" {
   step = each("1m+0s+5s on", "1m+5s+0s on", "1m+0s per set-0s per set on", "1m on @ 1+0+5")
   expect parse("2x set(2x({step}))") fails Error { reason: :changes_twice, .. }
-}
-
-test "a repeat can have a name" {
-  expect parse("3x set(4x(30s on))").step(6)?.levels
-    == [Level { name: "set", round: 2, rounds: 3 }, Level { name: "round", round: 3, rounds: 4 }]
 }
 
 test "a change can follow any repeat around the step" {

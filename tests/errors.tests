@@ -149,3 +149,14 @@ test "an error prints as its line, its column and a message of its own" {
   expect "{error}" == "line 3, column 7: {error.reason.message}"
   expect Reason.all.count(other => other.message == error.reason.message) == 1
 }
+
+test "an error says what's wrong and where" {
+  message = {
+    _ = repeats.parse("30s on,\n1s é, 15 off")
+    "parsed"
+  } catch error {
+    "{error}"
+  }
+
+  expect message == "line 2, column 10: expected a unit: d, h, m, s, ms or us"
+}

@@ -1,7 +1,6 @@
-// Checks the rules about spelling in README.md and NOTES.md, through the public calls.
-import repeats { Error, parse }
-
-fn first_name(text: Str) -> Text? { parse(text).step(0)?.name }
+// Checks how durations, counts, repeats' names, keywords, whitespace and punctuation are spelled.
+import repeats { Error, Level, parse }
+import ./helpers { listing, totals }
 
 const units: List<(Text, Int)> = [
   ("d day days", 86_400_000_000),
@@ -39,10 +38,7 @@ test "m always means minutes, so a distance goes in a quoted name" {
     and step.duration == 90s
 }
 
-test "a name that starts with a number and a unit is part of the duration, unless it's quoted" {
-  expect parse("1m 5 second holds").duration == 65s and first_name("1m 5 second holds") == "holds"
-  expect parse(`1m "5 second holds"`).duration == 1m
-}
+expect listing(" 2 × ( 1s a ) , 1X(2s b)") == "1s a, 1s a, 2s b"
 
 test "a count takes the x that follows it, even from a word" {
   expect parse("3 Xylophone(30s on)").step(2)?.levels[0].name == "ylophone"
@@ -63,10 +59,14 @@ test "keywords and a count's x can be in any case" {
   expect routine.step_count == 8 and routine.duration == 32s
 }
 
-test "a word that only starts with a keyword is a name" {
-  name = each("percussion", "per's", "betweenness", "between's", "rounds")
-  routine = parse("2x(1s a, 1s+1s {name})")
-  expect routine.step_count == 4 and routine.step(3)?.name == name
+test "a repeat can have a name" {
+  expect parse("3x set(4x(30s on))").step(6)?.levels
+    == [Level { name: "set", round: 2, rounds: 3 }, Level { name: "round", round: 3, rounds: 4 }]
+}
+
+test "a repeat's name can have a keyword in it" {
+  name = each("per", "per-set", "reps_PER_side", "between", "in-between")
+  expect totals("3x {name}(4x(30s+5s per {name} on))") == (12, 420s)
 }
 
 test "a repeat's name has to match exactly" {
@@ -92,30 +92,7 @@ test "a space that isn't ASCII, or a byte order mark, is refused outside quotes"
   odd = each("\u{a0}", "\u{3000}", "\u{feff}")
   expect parse("{odd}30s on") fails Error { reason: :expected_duration, offset: 0, .. }
   expect parse("30s{odd}on") fails Error { reason: :expected_name, offset: 3, .. }
-  expect first_name("30s \"{odd}\"") == odd
-}
-
-test "a word can have apostrophes, underscores, hyphens and joiners inside it" {
-  word = each("child's", "child’s", "sit_up", "jack-in-the-box", "نیم\u{200c}خیز", "ශ්\u{200d}රී")
-  expect first_name("1s {word}") == word
-}
-
-test "a quoted name is kept as it's written" (name: Text) {
-  for kept in [name, " ", "  Two\n lines ", `a\n\`, "b between", "2x(1s a @ 5), /"] {
-    text = "2x(1s \"{kept}\")"
-    if kept.is_empty() {
-      expect parse(text) fails Error { reason: :expected_name, .. }
-    } else if not kept.has('"') {
-      expect first_name(text) == kept
-    }
-  }
-}
-
-test "a quoted name can't contain a double quote" {
-  expect parse(each(`1s "a""b"`, `1s "a\"b"`, `1s "a"b"`)) fails Error {
-    reason: :expected_separator,
-    ..,
-  }
+  expect parse("30s \"{odd}\"").step(0)?.name == odd
 }
 
 test "an empty routine, empty brackets and a stray separator are refused" {
@@ -133,3 +110,13 @@ test "a number that's too large is refused, even where it never takes effect" {
   expect parse("1x(1s+20000000d a)") fails Error { reason: :too_long, .. }
   expect parse("1x(1s a @ 0+18446744073709551616)") fails Error { reason: :value_out_of_range, .. }
 }
+
+expect parse("") fails Error { reason: :expected_duration, offset: 0, .. }
+expect parse("30s on,") fails Error { reason: :expected_duration, offset: 7, .. }
+expect parse("30s on 15s off") fails Error { reason: :expected_separator, offset: 7, .. }
+expect parse("1s a, 0x(1s b)") fails Error { reason: :no_rounds, offset: 6, .. }
+expect parse("4x 30s on / 15s off") fails Error { reason: :expected_bracket, offset: 3, .. }
+expect parse("4x()") fails Error { reason: :expected_duration, offset: 3, .. }
+expect parse("4x(2x(1s a)") fails Error { reason: :unclosed_bracket, offset: 2, .. }
+expect parse("4x(1s a))") fails Error { reason: :unopened_bracket, offset: 8, .. }
+expect parse("4x(1s a 2s b)") fails Error { reason: :expected_separator, offset: 8, .. }

@@ -1,17 +1,49 @@
-// Checks which uses of `per` and `between` are refused, and that the others keep their meaning.
+// Checks what a step's name can have in it, with and without quotes. Most of that is about the
+// words `per` and `between`.
 import repeats { Error, parse }
-import ./helpers { refusal, steps, totals }
+import ./helpers { listing, refusal, steps, totals }
+
+fn first_name(text: Str) -> Text? { parse(text).step(0)?.name }
+
+test "a word can have apostrophes, underscores, hyphens and joiners inside it" {
+  word = each("child's", "child’s", "sit_up", "jack-in-the-box", "نیم\u{200c}خیز", "ශ්\u{200d}රී")
+  expect first_name("1s {word}") == word
+}
+
+test "a word that only starts with a keyword is a name" {
+  name = each("percussion", "per's", "betweenness", "between's", "rounds")
+  routine = parse("2x(1s a, 1s+1s {name})")
+  expect routine.step_count == 4 and routine.step(3)?.name == name
+}
+
+test "a name that starts with a number and a unit is part of the duration, unless it's quoted" {
+  expect parse("1m 5 second holds").duration == 65s and first_name("1m 5 second holds") == "holds"
+  expect parse(`1m "5 second holds"`).duration == 1m
+}
+
+test "a quoted name is kept as it's written" (name: Text) {
+  for kept in [name, " ", "  Two\n lines ", `a\n\`, "b between", "2x(1s a @ 5), /"] {
+    text = "2x(1s \"{kept}\")"
+    if kept.is_empty() {
+      expect parse(text) fails Error { reason: :expected_name, .. }
+    } else if not kept.has('"') {
+      expect first_name(text) == kept
+    }
+  }
+}
+
+test "a quoted name can't contain a double quote" {
+  expect parse(each(`1s "a""b"`, `1s "a\"b"`, `1s "a"b"`)) fails Error {
+    reason: :expected_separator,
+    ..,
+  }
+}
 
 test "a per in the name of a step whose duration changes is refused" {
   expect parse("3x set(4x(30s+5s on per set))") fails Error { line: 1, column: 21, .. }
   expect parse("3x set(4x(30s+5s PER-set on))") fails Error { line: 1, column: 18, .. }
   expect parse("1x(30s+0s lunges per side)") fails Error { line: 1, column: 18, .. }
   expect totals("3x set(4x(30s+5s per set on))") == (12, 420s)
-}
-
-test "a repeat's name can have a keyword in it" {
-  name = each("per", "per-set", "reps_PER_side", "between", "in-between")
-  expect totals("3x {name}(4x(30s+5s per {name} on))") == (12, 420s)
 }
 
 test "a name can have per in quotes, inside a word, or if the duration doesn't change" {
@@ -38,11 +70,10 @@ test "a between with an underscore after it is refused, though that joins no oth
 
 test "a name can have between in quotes, or inside a word" {
   expect totals(`3x(1m on, 10s "rest between-rounds")`) == (6, 210s)
-  expect totals("3x(1m on, 10s betweenness)") == (6, 210s)
-}
-
-test "a quoted name that ends as a rest would is just a name" {
   expect totals(`3x set(1m on, 5s "rest between sets")`) == (6, 195s)
+  expect listing(`1x(1s "dribble between cones", 2s "in-between")`)
+    == "1s dribble between cones, 2s in-between"
+  expect totals("3x(1m on, 10s betweenness)") == (6, 210s)
 }
 
 test "in between is refused at its b, as one word or two" {
