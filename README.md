@@ -112,7 +112,7 @@ The claims are in [repeats.stet](repeats.stet), [proved.stet](proved.stet), [src
 - **That a valid routine is accepted, and a malformed text is refused.** The proofs would allow a parser that refused everything. A second model checks routines of up to 2^63 - 1 steps, just inside and just outside the limits on durations, values and totals ([tests/limits.tests](tests/limits.tests)).
 - **Which uses of `per` and `between` are refused.** Random names are compared with the same names in quotes ([tests/step_names.tests](tests/step_names.tests)). `between rounds` is compared with a bare `between` in random repeats, and repeats with no name, inside one named `round`, with the same ones named ([tests/round.tests](tests/round.tests)).
 - **Which repeat a name after `between` means, and which names are refused.** Singulars and plurals are tried in random repeats, and compared with a bare `between` in the repeat that they name ([tests/named_rests.tests](tests/named_rests.tests)).
-- **Which values are refused as ranges.** Random pairs of numbers are compared with the same change written with `per` ([tests/ranges.tests](tests/ranges.tests)).
+- **Which values are refused as ranges.** Random pairs of numbers are compared with the same change written with `per` ([tests/values.tests](tests/values.tests)).
 - **An error's reason, offset, line and column.** Every reason has examples ([tests/errors.tests](tests/errors.tests)), and the model checks which step is blamed in random falling ladders.
 - **Speed and memory.** The proof that a call ends doesn't say how soon. The tests search routines that are far too long to write out, and [a script](test/large_texts.stet) parses texts of several megabytes.
 

@@ -56,6 +56,12 @@ test "a word that fits no repeat, or follows the name, is refused where it's wri
     and (error.reason, error.line, error.column) == (:words_after_between, 1, column)
 }
 
+expect parse("3x(1s a, 2s b between sets)") fails Error {
+  reason: :words_after_between,
+  offset: 22,
+  ..,
+}
+
 test "the only plurals are a lower case s and es" {
   (name, word) = each(
     ("rally", "rallies"),

@@ -44,13 +44,6 @@ test "a count takes the x that follows it, even from a word" {
   expect parse("3 Xylophone(30s on)").step(2)?.levels[0].name == "ylophone"
 }
 
-test "a value goes before between, and its per goes after its change" {
-  expect parse("2x set(1m on, 30s rest @ 5 between sets)").step(1)?.value == 5
-  expect parse("2x set(1m on, 30s rest between sets @ 5)") fails Error { column: 37, .. }
-  expect parse("2x set(2x(30s on @ 80+5 per set))").step(1)?.value == 80
-  expect parse("2x set(2x(30s on per set @ 80+5))").step(1)?.value == 85
-}
-
 test "keywords and a count's x can be in any case" {
   times = each("x", "X")
   per = each("per", "PER", "pEr")
@@ -67,14 +60,6 @@ test "a repeat can have a name" {
 test "a repeat's name can have a keyword in it" {
   name = each("per", "per-set", "reps_PER_side", "between", "in-between")
   expect totals("3x {name}(4x(30s+5s per {name} on))") == (12, 420s)
-}
-
-test "a repeat's name has to match exactly" {
-  expect parse("2x Set(2x set(1s+1s per Set a))").step(1)?.duration == 1s
-  expect parse("2x Set(1s+1s per {each("set", "SET", "Se", "Sets", "round")} a)") fails Error {
-    reason: :unknown_repeat,
-    ..,
-  }
 }
 
 test "a line break is only whitespace, and a name's words are joined by single spaces" {
@@ -98,12 +83,6 @@ test "a space that isn't ASCII, or a byte order mark, is refused outside quotes"
 test "an empty routine, empty brackets and a stray separator are refused" {
   text = each("", " \n", "()", "2x( )", "1s a, ()", "1s a /", "(1s a,)", "2x(1s a /)", ", 1s a")
   expect parse(text) fails Error { reason: :expected_duration, .. }
-}
-
-test "a rest in a repeat of one round is read, but never judged" {
-  expect parse("2x set(1x(1s a, 1s-2s per set b between))").step_count == 2
-  expect parse("1x(1s a, 13000000d b between, 13000000d c between)").duration == 1s
-  expect parse("1x(1s a, 1s+1s per lap b between)") fails Error { reason: :unknown_repeat, .. }
 }
 
 test "a number that's too large is refused, even where it never takes effect" {

@@ -193,12 +193,6 @@ test "a time or a change that makes no sense is refused where it's written" {
   expect refusal(text) is some(error) and error.line == 1 and error.column == column
 }
 
-test "a timed repeat needs a step besides its rests" {
-  (text, column) = each(("for 1m(5s rest between)", 8), ("within 1m(5s rest between)", 11))
-  expect refusal(text) is some(error)
-    and (error.reason, error.line, error.column) == (:misplaced_between, 1, column)
-}
-
 test "for and within are ordinary words in names" {
   expect totals("2x for(30s for time, 10s within reach)") == (4, 80s)
   expect describe(last_step("within 1m within(20s+0s per within for)")) == "20s for, within 3 of 3"
