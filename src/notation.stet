@@ -1,15 +1,12 @@
 // Parses a routine's text into its folded form.
 import scan { Scanner }
-import ./errors { Error, error_at, error_here }
-import ./names { eat_between, eat_keyword, eat_per, name_or_round, read_name, read_repeat_name }
+import ./errors { error_at, error_here }
+import ./names { eat_between, eat_keyword, name_or_round, read_repeat_name }
 import ./nest { Heading, Nest }
-import ./quantities { Amount, eat_round_count, eat_sign, is_at_number, read_duration, read_value }
-import ./ramp { Ramp }
-import ./sequence { Action, Repeat, RoundCount, Sequence, max_nesting }
+import ./quantities { eat_round_count, eat_sign, is_at_number, read_duration }
+import ./sequence { Repeat, RoundCount, Sequence, max_nesting }
+import ./steps { WrittenStep, read_action }
 import ./timed { TimeLimit }
-
-// A step, and the byte offset at which it's written.
-data WrittenStep { action: Action, offset: Size }
 
 type Parser {
   input: Scanner,
@@ -197,62 +194,6 @@ fn eat_time_limit(edit input: Scanner) -> TimeLimit? {
   if eat_sign(edit input) is not none { fail error_at(input, input.offset() - 1, :time_changes) }
   if time == 0s { fail error_at(input, start, :no_time) }
   TimeLimit { time, needs_whole_rounds }
-}
-
-fn read_action(edit input: Scanner, nest: Nest) -> Action {
-  micros =
-    read_ramp(edit input, nest, (edit rest) => read_duration(edit rest).micros(), is_value: false)
-  name = read_name(edit input, has_change: not micros.changes.is_empty())
-  if not input.eat_token("@") { return Action { name, micros, value: none } }
-  Action { name, micros, value: read_ramp(edit input, nest, read_value, is_value: true) }
-}
-
-// Reads an amount, and how it changes each round, as in 30s+5s-10s per set. The ramp's `changes`
-// are only empty if none is written, not even one of zero.
-fn read_ramp(
-  edit input: Scanner,
-  nest: Nest,
-  read_amount: fn(edit Scanner) -> Amount fails Error,
-  is_value: Bool,
-) -> Ramp {
-  claim input.remaining() <= old input.remaining()
-
-  var ramp = Ramp { first: read_amount(edit input) }
-
-  // In the ramp a change of zero looks like padding, so the repeats that have one are listed here.
-  var zero_depths = List<Size>()
-  while eat_sign(edit input) is some(sign) {
-    sign_offset = input.offset() - 1
-    if nest.repeats.is_empty() { fail error_at(input, sign_offset, :change_outside_repeat) }
-    _ = input.skip_to_token()
-    amount_offset = input.offset()
-    amount = read_amount(edit input)
-    per_depth = eat_per(edit input, nest)
-
-    // As a fall, "@ 140-150" would silently give 140, -10 and -160. In 140+-150 the minus sign is
-    // the amount's own.
-    if is_value
-        and ramp.changes.is_empty()
-        and per_depth is none
-        and 0 < ramp.first < -sign * amount {
-      fail error_at(input, if sign < 0 { sign_offset } else { amount_offset }, :value_is_range)
-    }
-
-    depth = per_depth else (nest.repeats.size - 1)
-    if not is_value and nest.has_timed_inside(depth) {
-      fail error_at(input, sign_offset, :change_outside_time)
-    }
-
-    ramp.changes.grow_to(depth + 1, 0)
-    if ramp.changes[depth] != 0 or zero_depths.has(depth) {
-      fail error_at(input, sign_offset, :changes_twice)
-    }
-
-    if amount == 0 { zero_depths.push(depth) }
-    ramp.changes[depth] = sign * amount
-  }
-
-  ramp
 }
 
 fn add_step(input: Scanner, edit steps: Sequence, take step: WrittenStep) {
