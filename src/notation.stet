@@ -1,12 +1,12 @@
 // Parses a routine's text into its folded form.
 import scan { Scanner }
 import ./errors { error_at, error_here }
-import ./names { eat_between, eat_keyword, name_or_round, read_repeat_name }
+import ./names { eat_between, name_or_round, read_repeat_name }
 import ./nest { Heading, Nest }
-import ./quantities { eat_round_count, eat_sign, is_at_number, read_duration }
+import ./quantities { eat_round_count }
 import ./sequence { Repeat, RoundCount, Sequence, max_nesting }
 import ./steps { WrittenStep, read_action }
-import ./timed { TimeLimit }
+import ./timed { TimeLimit, eat_time_limit }
 
 type Parser {
   input: Scanner,
@@ -60,7 +60,7 @@ fn Parser.read_item(edit self, nest: Nest, edit body: Sequence) -> WrittenStep? 
   } else if eat_round_count(edit @input) is some(rounds) {
     @read_counted_repeat(nest, edit body, rounds, offset)
   } else if eat_time_limit(edit @input) is some(limit) {
-    @read_timed_repeat(nest, edit body, limit, offset)
+    @read_timed_repeat(nest, edit body, limit)
   } else {
     step = WrittenStep { action: read_action(edit @input, nest), offset }
     if eat_between(edit @input, nest) { return step }
@@ -95,56 +95,36 @@ fn Parser.read_counted_repeat(
   body.add_repeat(repeat) catch reason { fail error_at(@input, offset, reason) }
 }
 
-// Reads what follows the time of the repeat at `offset`.
-fn Parser.read_timed_repeat(
-  edit self,
-  outer: Nest,
-  edit body: Sequence,
-  limit: TimeLimit,
-  offset: Size,
-) {
+// Reads what follows a repeat's time.
+fn Parser.read_timed_repeat(edit self, outer: Nest, edit body: Sequence, limit: TimeLimit) {
   proved require outer.is_around(body)
 
   name = read_repeat_name(edit @input)
-  rounds = @count_rounds(outer, name, limit, offset)
+  rounds = @peek_rounds(outer, name, limit)
   repeat = @read_repeat(outer, Heading { name, rounds, is_timed: true })
-  if limit.needs_whole_rounds {
-    body.add_repeat(repeat) catch reason { fail error_at(@input, offset, reason) }
-  } else {
-    body.add_cut_repeat(repeat, limit.time) catch reason { fail error_at(@input, offset, reason) }
+  {
+    if limit.needs_whole_rounds {
+      body.add_repeat(repeat)
+    } else {
+      body.add_cut_repeat(repeat, limit.time)
+    }
+  } catch reason {
+    fail error_at(@input, limit.offset, reason)
   }
 }
 
-// Counts the rounds of the timed repeat at `offset`, and leaves the input where it was. A step is
-// checked against the count as it's added, so this first reads the repeat as if it had one round.
-// That reads the repeats inside it too. Their counts are kept, or each level would double the work.
-fn Parser.count_rounds(
-  edit self,
-  outer: Nest,
-  name: Str?,
-  limit: TimeLimit,
-  offset: Size,
-) -> RoundCount {
-  if @counted.get(offset) is some(rounds) { return rounds }
+// Looks ahead to find a timed repeat's rounds, and leaves the input where it was. A step is checked
+// against the count as it's added, so this first reads the repeat as if it had one round. That
+// reads the repeats inside it too. Their counts are kept, or each level would double the work.
+fn Parser.peek_rounds(edit self, outer: Nest, name: Str?, limit: TimeLimit) -> RoundCount {
+  if @counted.get(limit.offset) is some(rounds) { return rounds }
 
   start = copy @input
-  depth = outer.repeats.size
   (body, rests) = @read_round(outer.inside(Heading { name, rounds: 1, is_timed: true }))
   @input = start
 
-  rounds = limit.count_rounds(depth, body, rests.map(rest => rest.action.micros)) catch reason {
-    fail error_at(@input, offset, reason)
-  }
-
-  // The count takes in the round after a negative rest. Building the repeat would check that
-  // round's steps first, though the rest belongs to an earlier one.
-  for rest in rests {
-    if rest.action.micros.first_negative_round(depth, []) < rounds {
-      fail error_at(@input, rest.offset, :negative_duration)
-    }
-  }
-
-  @counted[offset] = rounds
+  rounds = limit.count_rounds(@input, outer.repeats.size, body, rests)
+  @counted[limit.offset] = rounds
   rounds
 }
 
@@ -182,18 +162,6 @@ fn Parser.read_brackets(edit self, nest: Nest, edit body: Sequence) -> List<Writ
   if @input.skip_to_token() is none { fail error_at(@input, bracket_offset, :unclosed_bracket) }
   if not @input.eat(")") { fail error_here(@input, :expected_separator) }
   rests
-}
-
-// Consumes a phrase such as "for 20m" or "within 8h", if one comes next.
-fn eat_time_limit(edit input: Scanner) -> TimeLimit? {
-  if is_at_number(edit input) { return none }
-  start = input.offset()
-  needs_whole_rounds = eat_keyword(edit input, "within")
-  if not (needs_whole_rounds or eat_keyword(edit input, "for")) { return none }
-  time = read_duration(edit input)
-  if eat_sign(edit input) is not none { fail error_at(input, input.offset() - 1, :time_changes) }
-  if time == 0s { fail error_at(input, start, :no_time) }
-  TimeLimit { time, needs_whole_rounds }
 }
 
 fn add_step(input: Scanner, edit steps: Sequence, take step: WrittenStep) {

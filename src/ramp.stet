@@ -137,13 +137,26 @@ pub fn Ramp.bounds(self, round_counts: [Int]) -> Bounds? {
 // The first round of the repeat at `depth` in which the ramp falls below zero, or the largest Int
 // if there's none. `round_counts` has one round for that repeat, in which it isn't negative.
 pub fn Ramp.first_negative_round(self, depth: Size, round_counts: [Int]) -> Int {
-  change = @change(depth)
-  if change < 0 and @bounds(round_counts) is some(bounds) and bounds.lowest >= 0 {
-    last_good = bounds.lowest / change
-    if last_good >= 2 - Int.max_value() { return Int(2 - last_good) }
+  // Only a falling ramp needs its bounds, which take longer to find.
+  if @change(depth) < 0 and @bounds(round_counts) is some(bounds) {
+    return first_round_below_zero(bounds.lowest, @change(depth))
   }
 
   Int.max_value()
+}
+
+// The round in which a number falls from zero or more to below zero, if it's `first` in round 1 and
+// each round adds `change`. It's the largest Int if there's no such round before then.
+pub fn first_round_below_zero(first: i128, change: i128) -> Int {
+  claim result >= 2
+
+  if first < 0 or change >= 0 { return Int.max_value() }
+
+  // It's still zero or more in round 1, and after each whole fall that fits in `first`.
+  whole_falls = -(first / change)
+  if whole_falls >= Int.max_value() - 1 { return Int.max_value() }
+  last_good_round = 1 + Int(whole_falls)
+  last_good_round + 1
 }
 
 // Returns 0 + 1 + … + (count - 1).

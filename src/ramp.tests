@@ -34,6 +34,19 @@ test "sums and bounds match adding up each round" (
 expect Ramp { first: 1, changes: [2] }.plus(Ramp { first: 10, changes: [20, 30] })
   == Ramp { first: 11, changes: [22, 30] }
 
+test "the first round below zero is the one that's found by counting" (first: u8, fall: Count) {
+  var round = 1
+  while Int(first) - fall * (round - 1) >= 0 { round += 1 }
+  expect first_round_below_zero(first, -fall) == round
+  expect first_round_below_zero(first, each(0, 1)) == Int.max_value()
+}
+
+test "a round below zero that's too late to count is given as the largest Int" {
+  most = Int.max_value()
+  expect first_round_below_zero(most - 3, -1) == most - 1
+  expect first_round_below_zero(each(i128(most) - 2, i128(most) - 1, i128.max_value()), -1) == most
+}
+
 test "an overflow gives none" {
   huge = Ramp { changes: [i128.max_value()] }
   expect huge.plus(huge) is none and huge.sum(each(0, 1), 3) is none and huge.bounds([3]) is none

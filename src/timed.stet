@@ -1,43 +1,89 @@
-// Works out how many rounds a timed repeat has, by a binary search.
-import ./errors { Reason }
-import ./ramp { Ramp }
+// Reads a timed repeat's time, and works out how many rounds it has by a binary search.
+import scan { Scanner }
+import ./errors { error_at }
+import ./names { eat_keyword }
+import ./quantities { eat_sign, is_at_number, read_duration }
+import ./ramp { Ramp, first_round_below_zero }
 import ./sequence { RoundCount, Sequence }
+import ./steps { WrittenStep }
 
-// What stands in place of a count, as in "for 20m" or "within 8h". Only a `within` needs its
-// last round to be whole.
-pub data TimeLimit { time: Duration, needs_whole_rounds: Bool }
+// What stands in place of a count, as in "for 20m" or "within 8h", and the byte offset at which
+// it's written. Only a `within` needs its last round to be whole.
+pub data TimeLimit { time: Duration, needs_whole_rounds: Bool, offset: Size }
 
 // How long the parts of one round take. They only change with the repeat at `depth`.
-data Round { depth: Size, body: Ramp, rests: [Ramp], all_rests: Ramp }
+data Round { depth: Size, body: Ramp, rests: [WrittenStep], all_rests: Ramp }
 
-// Counts the rounds of the repeat at `depth`, given its body as it's built for one round, and the
-// durations of its rests between rounds. The count stops at the first one that would be refused for
-// a negative step, so that no later round is blamed.
-pub fn TimeLimit.count_rounds(self, depth: Size, body: Sequence, rests: [Ramp]) -> RoundCount
-    fails Reason {
+// Consumes a phrase such as "for 20m" or "within 8h", if one comes next.
+pub fn eat_time_limit(edit input: Scanner) -> TimeLimit? {
+  if is_at_number(edit input) { return none }
+  offset = input.offset()
+  needs_whole_rounds = eat_keyword(edit input, "within")
+  if not (needs_whole_rounds or eat_keyword(edit input, "for")) { return none }
+  time = read_duration(edit input)
+  if eat_sign(edit input) is not none { fail error_at(input, input.offset() - 1, :time_changes) }
+  if time == 0s { fail error_at(input, offset, :no_time) }
+  TimeLimit { time, needs_whole_rounds, offset }
+}
+
+// Counts the rounds of the repeat at `depth`, given its body as it's built for one round, and its
+// rests between rounds. `input` is only used to place an error.
+pub fn TimeLimit.count_rounds(
+  self,
+  input: Scanner,
+  depth: Size,
+  body: Sequence,
+  rests: [WrittenStep],
+) -> RoundCount {
   var all_rests = Ramp {}
-  for rest in rests { all_rests = all_rests.plus(rest) else fail :too_long }
+  for rest in rests {
+    all_rests = all_rests.plus(rest.action.micros) else fail error_at(input, @offset, :too_long)
+  }
+
   round = Round { depth, body: body.extent().micros, rests, all_rests }
-  if @needs_whole_rounds and round.body.first > @time.micros() { fail :round_does_not_fit }
+  if @needs_whole_rounds and round.body.first > @time.micros() {
+    fail error_at(input, @offset, :round_does_not_fit)
+  }
 
-  var most = body.first_negative_round(depth) catch TooDeep(_) { fail :too_deep }
-  for rest in rests { most = min(most, first_negative_count(rest, depth)) }
-
-  // Up to there, each round starts and ends no sooner than the one before.
-  var low: RoundCount = 1, high = most
+  // Up to `high`, each round starts and ends no sooner than the one before.
+  var low: RoundCount = 1, high = @check_ladder(input, body, round)
   while low < high {
     middle = high - (high - low) / 2
     if @has_time_for(round, middle) == true { low = middle } else { high = middle - 1 }
   }
 
   // No time is long enough for that many rounds, if any of them takes a microsecond.
-  if low == Int.max_value() { fail :rounds_take_no_time }
+  if low == Int.max_value() { fail error_at(input, @offset, :rounds_take_no_time) }
   low
 }
 
-// A rest only happens if there's another round after it.
-fn first_negative_count(rest: Ramp, depth: Size) -> Int {
-  rest.first_negative_round(depth, []).checked_add(1) else Int.max_value()
+// A falling ladder is refused for a step in its earliest round that has a negative one, and a rest
+// counts with the round before it. This returns that round, or the largest Int if there's none, and
+// the count stops there so that no later round is blamed.
+//
+// A step in the body is then refused as the repeat is built, if the count reaches its round. A rest
+// wouldn't be, since none follows the last round, so it's refused here.
+fn TimeLimit.check_ladder(self, input: Scanner, body: Sequence, round: Round) -> Int {
+  var earliest = body.first_negative_round(round.depth) catch TooDeep(_) {
+    fail error_at(input, @offset, :too_deep)
+  }
+
+  var rest_offset: Size? = none
+  for rest in round.rests {
+    micros = rest.action.micros
+    negative = first_round_below_zero(micros.first, micros.change(round.depth))
+    if negative < earliest {
+      earliest = negative
+      rest_offset = rest.offset
+    }
+  }
+
+  // The rest only happens if there's another round after it.
+  if rest_offset is some(offset) and @has_time_for(round, earliest + 1) == true {
+    fail error_at(input, offset, :negative_duration)
+  }
+
+  earliest
 }
 
 // Whether a round after the first runs. It's none if the time until then overflows.
@@ -51,7 +97,7 @@ fn TimeLimit.has_time_for(self, round: Round, number: Int) -> Bool? {
   // The rests just before it go one at a time, since a negative one can't win back time that's up.
   for rest in round.rests {
     if clock >= time { return false }
-    clock = try clock.checked_add(try round.length(rest, number - 1))
+    clock = try clock.checked_add(try round.length(rest.action.micros, number - 1))
   }
 
   if clock >= time { return false }
