@@ -1,6 +1,6 @@
 // Reads one step: its duration, its name and any value.
 import scan { Scanner }
-import ./errors { Error, error_at }
+import ./errors { error_at }
 import ./names { eat_per, read_name }
 import ./nest { Nest }
 import ./quantities { Amount, eat_sign, read_duration, read_value }
@@ -10,58 +10,87 @@ import ./sequence { Action }
 // A step, and the byte offset at which it's written.
 pub data WrittenStep { action: Action, offset: Size }
 
+// Which of a step's two numbers is being read.
+type Quantity = duration | value
+
+// What each round of the repeat at `depth` adds, as in "+5s" or "-10s per set".
+data Change {
+  amount: Amount,
+  depth: Size,
+  has_per: Bool,
+  sign_offset: Size,
+  // Where the minus sign is, if it's a fall. In 140+-150 that's the amount's own.
+  minus_offset: Size?,
+}
+
 pub fn read_action(edit input: Scanner, nest: Nest) -> Action {
-  micros =
-    read_ramp(edit input, nest, (edit rest) => read_duration(edit rest).micros(), is_value: false)
+  micros = read_ramp(edit input, nest, :duration)
   name = read_name(edit input, has_change: not micros.changes.is_empty())
   if not input.eat_token("@") { return Action { name, micros, value: none } }
-  Action { name, micros, value: read_ramp(edit input, nest, read_value, is_value: true) }
+  Action { name, micros, value: read_ramp(edit input, nest, :value) }
 }
 
 // Reads an amount, and how it changes each round, as in 30s+5s-10s per set. The ramp's `changes`
 // are only empty if none is written, not even one of zero.
-fn read_ramp(
-  edit input: Scanner,
-  nest: Nest,
-  read_amount: fn(edit Scanner) -> Amount fails Error,
-  is_value: Bool,
-) -> Ramp {
+fn read_ramp(edit input: Scanner, nest: Nest, quantity: Quantity) -> Ramp {
   claim input.remaining() <= old input.remaining()
 
-  var ramp = Ramp { first: read_amount(edit input) }
+  var ramp = Ramp { first: read_amount(edit input, quantity) }
 
-  // In the ramp a change of zero looks like padding, so the repeats that have one are listed here.
-  var zero_depths = List<Size>()
-  while eat_sign(edit input) is some(sign) {
-    sign_offset = input.offset() - 1
-    if nest.repeats.is_empty() { fail error_at(input, sign_offset, :change_outside_repeat) }
-    _ = input.skip_to_token()
-    amount_offset = input.offset()
-    amount = read_amount(edit input)
-    per_depth = eat_per(edit input, nest)
-
-    // As a fall, "@ 140-150" would silently give 140, -10 and -160. In 140+-150 the minus sign is
-    // the amount's own.
-    if is_value
-        and ramp.changes.is_empty()
-        and per_depth is none
-        and 0 < ramp.first < -sign * amount {
-      fail error_at(input, if sign < 0 { sign_offset } else { amount_offset }, :value_is_range)
+  // The ramp can't say which repeats have a change, since one of zero looks like padding there.
+  var changed_depths = List<Size>()
+  while eat_change(edit input, nest, quantity) is some(change) {
+    match quantity {
+      :duration => refuse_change_outside_time(input, nest, change)
+      :value => if changed_depths.is_empty() { refuse_range(input, ramp.first, change) }
     }
 
-    depth = per_depth else (nest.repeats.size - 1)
-    if not is_value and nest.has_timed_inside(depth) {
-      fail error_at(input, sign_offset, :change_outside_time)
-    }
-
-    ramp.changes.grow_to(depth + 1, 0)
-    if ramp.changes[depth] != 0 or zero_depths.has(depth) {
-      fail error_at(input, sign_offset, :changes_twice)
-    }
-
-    if amount == 0 { zero_depths.push(depth) }
-    ramp.changes[depth] = sign * amount
+    if changed_depths.has(change.depth) { fail error_at(input, change.sign_offset, :changes_twice) }
+    changed_depths.push(change.depth)
+    ramp.changes.grow_to(change.depth + 1, 0)
+    ramp.changes[change.depth] = change.amount
   }
 
   ramp
+}
+
+fn read_amount(edit input: Scanner, quantity: Quantity) -> Amount {
+  match quantity {
+    :duration => read_duration(edit input).micros()
+    :value => read_value(edit input)
+  }
+}
+
+// Consumes a change, if one comes next. Without a `per`, it's for the nearest repeat.
+fn eat_change(edit input: Scanner, nest: Nest, quantity: Quantity) -> Change? {
+  sign = try eat_sign(edit input)
+  sign_offset = input.offset() - 1
+  if nest.repeats.is_empty() { fail error_at(input, sign_offset, :change_outside_repeat) }
+
+  _ = input.skip_to_token()
+  amount_offset = input.offset()
+  amount = sign * read_amount(edit input, quantity)
+  per_depth = eat_per(edit input, nest)
+  Change {
+    amount,
+    depth: per_depth else (nest.repeats.size - 1),
+    has_per: per_depth is not none,
+    sign_offset,
+    minus_offset: if amount >= 0 { none } else if sign < 0 { sign_offset } else { amount_offset },
+  }
+}
+
+// A timed repeat is counted once, so its durations have to be the same each time that it runs.
+fn refuse_change_outside_time(input: Scanner, nest: Nest, change: Change) {
+  if nest.has_timed_inside(change.depth) {
+    fail error_at(input, change.sign_offset, :change_outside_time)
+  }
+}
+
+// Refuses a value whose first change makes it look like a range. As a fall, "@ 140-150" would
+// silently give 140, -10 and -160.
+fn refuse_range(input: Scanner, first: i128, change: Change) {
+  minus_offset = change.minus_offset else return
+  falls_past_zero = 0 < first < -change.amount
+  if falls_past_zero and not change.has_per { fail error_at(input, minus_offset, :value_is_range) }
 }
