@@ -1,12 +1,9 @@
-// Reads the names in a routine.
+// Reads the words in a routine: names and keywords.
 import scan { Scanner }
 import unicode
 import ./errors { error_at, error_here }
-import ./nest { Heading, Nest }
 
 const joins = ascii_set("-_")
-
-pub fn name_or_round(name: Str?) -> Str { name else "round" }
 
 // Reads a step's name, which is either some words or any text in double quotes. `has_change` says
 // whether a change is written in the step's duration.
@@ -55,10 +52,10 @@ fn refuse_keywords(input: Scanner, word: Str, has_change: Bool) {
   // Calling `input.offset()` here would shut out an importer that says `must not panic`.
   proved require word.size <= input.text.size - input.rest.size
 
-  var rest = word.bytes
+  var unread = word.bytes
   loop {
-    offset = input.offset() - rest.size
-    part = rest[..(rest.find_in(joins) else rest.size)]
+    offset = input.offset() - unread.size
+    part = unread[..(unread.find_in(joins) else unread.size)]
     if has_change and part.equals_no_case_ascii("per") {
       fail error_at(input, offset, :per_in_name)
     }
@@ -71,79 +68,13 @@ fn refuse_keywords(input: Scanner, word: Str, has_change: Bool) {
       fail error_at(input, offset + "in".size, :joined_between)
     }
 
-    if part.size == rest.size { return }
-    rest = rest[part.size + 1..]
+    if part.size == unread.size { return }
+    unread = unread[part.size + 1..]
   }
 }
 
 // Reads the word between a count and its bracket, as in 3x set(…).
 pub fn read_repeat_name(edit input: Scanner) -> Str? { eat_word(edit input) }
-
-// Consumes a phrase such as "per set", and returns the depth of the nearest repeat with that name.
-pub fn eat_per(edit input: Scanner, nest: Nest) -> Size? {
-  claim input.remaining() <= old input.remaining()
-
-  _ = input.skip_to_token()
-  start = input.offset()
-  if not eat_keyword(edit input, "per") { return none }
-
-  _ = input.skip_to_token()
-  name_offset = input.offset()
-  word = eat_word(edit input)
-  depth = nest.repeats.find_last_where(repeat => word == name_or_round(repeat.name))
-    else fail error_at(input, name_offset, :unknown_repeat)
-
-  if hides_named_round(nest.repeats[..=depth]) { fail error_at(input, start, :ambiguous_round) }
-  depth
-}
-
-// Consumes "between", "between rounds" or a phrase such as "between sets", if one comes next. It
-// has to mean the nearest repeat.
-pub fn eat_between(edit input: Scanner, nest: Nest) -> Bool {
-  _ = input.skip_to_token()
-  start = input.offset()
-  if not eat_keyword(edit input, "between") { return false }
-
-  _ = input.skip_to_token()
-  name_offset = input.offset()
-  nearest = nest.repeats.size - 1
-  if eat_keyword(edit input, "rounds") {
-    // This belongs to the nearest repeat, but "rounds" would name the one further out.
-    if nest.repeats.find_last_where(is_called_round) is some(depth) and depth < nearest {
-      fail error_at(input, start, :round_is_further_out)
-    }
-  } else if eat_word(edit input) is some(word) {
-    // "dribble between cones" isn't a rest at all.
-    depth = nest.repeats.find_last_where(
-      repeat => is_name_or_plural(word, name_or_round(repeat.name))
-    ) else fail error_at(input, name_offset, :words_after_between)
-
-    if depth < nearest { fail error_at(input, name_offset, :repeat_is_further_out) }
-  } else {
-    return true
-  }
-
-  if hides_named_round(nest.repeats) { fail error_at(input, start, :ambiguous_round) }
-  if is_at_word(edit input) { fail error_here(input, :words_after_between) }
-  true
-}
-
-fn is_name_or_plural(word: Str, repeat_name: Str) -> Bool {
-  word.strip_prefix(repeat_name) is some("" | "s" | "es")
-}
-
-fn is_called_round(repeat: Heading) -> Bool {
-  name = name_or_round(repeat.name)
-  name.equals_no_case_ascii("round") or name.equals_no_case_ascii("rounds")
-}
-
-// Whether the last of these repeats has no name, and one around it was given the name round. A word
-// that fits the last one was then most likely meant for the other.
-fn hides_named_round(repeats: [Heading]) -> Bool {
-  repeats.last() is some(last)
-    and last.name is none
-    and repeats.any(repeat => repeat.name is not none and is_called_round(repeat))
-}
 
 pub fn eat_keyword(edit input: Scanner, keyword: Str) -> Bool {
   is_at_keyword(input, keyword) and eat_word(edit input) is not none
@@ -155,12 +86,12 @@ fn is_at_keyword(input: Scanner, keyword: Str) -> Bool {
 }
 
 // Skips whitespace, and says whether a word comes next.
-fn is_at_word(edit input: Scanner) -> Bool {
+pub fn is_at_word(edit input: Scanner) -> Bool {
   _ = input.skip_to_token()
   is_at_letter(input)
 }
 
-fn eat_word(edit input: Scanner) -> Str? {
+pub fn eat_word(edit input: Scanner) -> Str? {
   claim input.remaining() <= old input.remaining()
   claim if result is not none { input.remaining() < old input.remaining() }
   claim if result is some(word) { word.size <= input.offset() }

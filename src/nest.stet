@@ -1,8 +1,10 @@
 // The repeats around the place that the parser has reached.
 import ./sequence { RoundCount, Sequence }
 
-// What comes before a repeat's bracket, as in "3x set". `name` is none if it wasn't given one.
-pub data Heading { name: Str?, rounds: RoundCount, is_timed: Bool }
+// What comes before a repeat's bracket, as in "3x set".
+pub data Heading { given_name: Str?, rounds: RoundCount, is_timed: Bool }
+
+pub fn Heading.name(self) -> Str { @given_name else "round" }
 
 // The outermost repeat comes first, so a repeat's index is its depth.
 pub data Nest { repeats: List<Heading> = [] }

@@ -1,9 +1,10 @@
 // Parses a routine's text into its folded form.
 import scan { Scanner }
 import ./errors { error_at, error_here }
-import ./names { eat_between, name_or_round, read_repeat_name }
+import ./names { read_repeat_name }
 import ./nest { Heading, Nest }
 import ./quantities { eat_round_count }
+import ./references { eat_between }
 import ./sequence { Repeat, RoundCount, Sequence, max_nesting }
 import ./steps { WrittenStep, read_action }
 import ./timed { TimeLimit, eat_time_limit }
@@ -90,8 +91,8 @@ fn Parser.read_counted_repeat(
 ) {
   proved require outer.is_around(body)
 
-  name = read_repeat_name(edit @input)
-  repeat = @read_repeat(outer, Heading { name, rounds, is_timed: false })
+  given_name = read_repeat_name(edit @input)
+  repeat = @read_repeat(outer, Heading { given_name, rounds, is_timed: false })
   body.add_repeat(repeat) catch reason { fail error_at(@input, offset, reason) }
 }
 
@@ -99,9 +100,9 @@ fn Parser.read_counted_repeat(
 fn Parser.read_timed_repeat(edit self, outer: Nest, edit body: Sequence, limit: TimeLimit) {
   proved require outer.is_around(body)
 
-  name = read_repeat_name(edit @input)
-  rounds = @peek_rounds(outer, name, limit)
-  repeat = @read_repeat(outer, Heading { name, rounds, is_timed: true })
+  given_name = read_repeat_name(edit @input)
+  rounds = @peek_rounds(outer, given_name, limit)
+  repeat = @read_repeat(outer, Heading { given_name, rounds, is_timed: true })
   {
     if limit.needs_whole_rounds {
       body.add_repeat(repeat)
@@ -116,11 +117,11 @@ fn Parser.read_timed_repeat(edit self, outer: Nest, edit body: Sequence, limit: 
 // Looks ahead to find a timed repeat's rounds, and leaves the input where it was. A step is checked
 // against the count as it's added, so this first reads the repeat as if it had one round. That
 // reads the repeats inside it too. Their counts are kept, or each level would double the work.
-fn Parser.peek_rounds(edit self, outer: Nest, name: Str?, limit: TimeLimit) -> RoundCount {
+fn Parser.peek_rounds(edit self, outer: Nest, given_name: Str?, limit: TimeLimit) -> RoundCount {
   if @counted.get(limit.offset) is some(rounds) { return rounds }
 
   start = copy @input
-  (body, rests) = @read_round(outer.inside(Heading { name, rounds: 1, is_timed: true }))
+  (body, rests) = @read_round(outer.inside(Heading { given_name, rounds: 1, is_timed: true }))
   @input = start
 
   rounds = limit.count_rounds(@input, outer.repeats.size, body, rests)
@@ -138,7 +139,7 @@ fn Parser.read_repeat(edit self, outer: Nest, heading: Heading) -> Repeat {
     for rest in take rests { add_step(@input, edit between, rest) }
   }
 
-  Repeat { name: name_or_round(heading.name), rounds: heading.rounds, body, between }
+  Repeat { name: heading.name(), rounds: heading.rounds, body, between }
 }
 
 // Reads the body and the rests of the nearest repeat. The brackets are required, since it's not

@@ -1,10 +1,11 @@
 // Reads one step: its duration, its name and any value.
 import scan { Scanner }
 import ./errors { error_at }
-import ./names { eat_per, read_name }
+import ./names { read_name }
 import ./nest { Nest }
 import ./quantities { Amount, eat_sign, read_duration, read_value }
 import ./ramp { Ramp }
+import ./references { eat_per }
 import ./sequence { Action }
 
 // A step, and the byte offset at which it's written.
