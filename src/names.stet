@@ -76,13 +76,20 @@ fn refuse_keywords(input: Scanner, word: Str, has_change: Bool) {
 // Reads the word between a count and its bracket, as in 3x set(…).
 pub fn read_repeat_name(edit input: Scanner) -> Str? { eat_word(edit input) }
 
-pub fn eat_keyword(edit input: Scanner, keyword: Str) -> Bool {
-  is_at_keyword(input, keyword) and eat_word(edit input) is not none
+// Each step is tried for several keywords, and the first letter rules most of them out. This is
+// inlined so that those tries cost very little.
+pub inline fn eat_keyword(edit input: Scanner, keyword: Str) -> Bool {
+  var ahead = copy input
+  if ahead.skip_to_token()?.lower_ascii() != keyword.get(0)?.lower_ascii() { return false }
+
+  is_found = eat_word(edit ahead) is some(word) and word.equals_no_case_ascii(keyword)
+  if is_found { input = ahead }
+  is_found
 }
 
 fn is_at_keyword(input: Scanner, keyword: Str) -> Bool {
   var ahead = copy input
-  eat_word(edit ahead) is some(word) and word.equals_no_case_ascii(keyword)
+  eat_keyword(edit ahead, keyword)
 }
 
 // Skips whitespace, and says whether a word comes next.

@@ -89,8 +89,10 @@ pub fn Ramp.plus(self, other: Ramp) -> Ramp? {
   }
 
   first = try @first.checked_add(other.first)
+  size = max(@changes.size, other.changes.size)
   var changes = List<i128>()
-  for depth in 0..max(@changes.size, other.changes.size) {
+  changes.reserve(size)
+  for depth in 0..size {
     changes.push(try @change(depth).checked_add(other.change(depth)))
   }
 

@@ -64,6 +64,9 @@ fn read_amount(edit input: Scanner, quantity: Quantity) -> Amount {
 
 // Consumes a change, if one comes next. Without a `per`, it's for the nearest repeat.
 fn eat_change(edit input: Scanner, nest: Nest, quantity: Quantity) -> Change? {
+  // An importer that says `must terminate` needs this to see that a step's changes come to an end.
+  claim if succeeds and result is not none { input.remaining() < old input.remaining() }
+
   sign = try eat_sign(edit input)
   sign_offset = input.offset() - 1
   if nest.repeats.is_empty() { fail error_at(input, sign_offset, :change_outside_repeat) }
